@@ -1,0 +1,19 @@
+# Notes
+
+## Open questions
+- **What is the mailing house's real layout?** SPEC.md gives none. The fields, their widths and
+  priority, and the limit of three continuations were chosen here, and README.md lists them.
+- **May an optional field be shortened?** SPEC.md protects only required fields. So a customer is
+  sent with an optional field shortened, and the report says so. That includes `street2`, which may
+  have a flat's number.
+- **Does the trailer count itself?** Here it counts the records before it, continuations included.
+
+## Rules that always hold
+1. A customer who needs no continuation comes out byte for byte as the old writer had it.
+2. No character is split between records, or cut in half at the end of a value.
+3. No required field is shortened. The customer is held back instead.
+4. Nobody gets more than three continuations, and no field gets one that a more important field
+   could have used.
+5. The trailer's count equals the records actually written.
+6. Every customer is either in the file or reported as held back, and nobody who fits is held back.
+7. A file is saved only if the old reader gets back from it just what was meant to be sent.
