@@ -1,6 +1,7 @@
 // The glue between legacy.stet and the older C module.
 // files: legacy
 // cc: -Ilegacy legacy/custrec.c
+#include <stdlib.h>
 #include "custrec.h"
 #include "stet.h"
 
@@ -30,4 +31,31 @@ static StetOutcome legacy_write(TextArray8List customers, StetOutcome ok(Written
   custrec_write_trailer(&writer, record);
   stet_append(&written.bytes, record, sizeof record);
   return ok(written);
+}
+
+static Fault fault_of(enum custrec_status status) {
+  switch (status) {
+    case CUSTREC_BAD_RECORD: return Fault_bad_record;
+    case CUSTREC_BAD_CONTINUATION: return Fault_bad_continuation;
+    case CUSTREC_BAD_TRAILER: return Fault_bad_trailer;
+    default: abort();  // The reader has no other errors.
+  }
+}
+
+static StetOutcome legacy_read(Bytes file, StetOutcome ok(EntryList result)) {
+  struct custrec_reader reader = {.data = (const char *)file.data, .size = file.size};
+  struct custrec_customer customer;
+  enum custrec_status status;
+  EntryList entries = {0};
+
+  while ((status = custrec_read_customer(&reader, &customer)) == CUSTREC_OK) {
+    Entry entry = {.continuation_count = customer.continuation_count};
+    for (int field = 0; field < CUSTREC_FIELD_COUNT; field++) {
+      entry.values.data[field] = stet_bytes(customer.values[field].data, customer.values[field].size);
+    }
+    stet_push(&entries, entry);
+  }
+
+  if (status == CUSTREC_END) return ok(entries);
+  return fail_with_Damaged((Damaged){.record_number = reader.record_count + 1, .fault = fault_of(status)});
 }

@@ -6,8 +6,24 @@ pub data Written { bytes: List<u8>, skipped: List<Size> }
 // There are more records than a trailer can count.
 pub data TooManyRecords {}
 
+// A customer as the reader found it. Its values are bytes, since the old writer may have cut a
+// character in half.
+pub data Entry { values: [List<u8>; 8], continuation_count: Size }
+
+pub table Fault    | message: LogLine {
+  bad_record       | "has the wrong length or kind"
+  bad_continuation | "doesn't continue the customer before it"
+  bad_trailer      | "should be the last, and a trailer with the right count"
+}
+
+// The reader refused a file. Records are numbered from 1.
+pub data Damaged { record_number: Size, fault: Fault }
+
 pub port Legacy {
   // Writes one record for each customer, and a trailer. What overflows a field is silently cut off,
   // and a customer is skipped if a required field is blank.
   write(customers: [[Text; 8]]) readonly -> Written fails TooManyRecords
+
+  // Reads a whole file, joins each value's continuations on, and checks the trailer.
+  read(file: [u8]) readonly -> List<Entry> fails Damaged
 }
