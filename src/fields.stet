@@ -1,0 +1,31 @@
+// The fields of a customer, as the mailing house defines them.
+
+// The rows are in the order of a record's columns, which is also their priority for continuations.
+// Widths are in bytes.
+pub table Field | width: Size | is_required: Bool {
+  id            | 8           | true
+  name          | 30          | true
+  street        | 30          | true
+  city          | 20          | true
+  postcode      | 10          | true
+  street2       | 20          | false
+  company       | 30          | false
+  note          | 30          | false
+}
+
+pub const field_count = 8
+
+// Returns a cell as the format holds it. A control byte, such as a line break, could end a record
+// early, so it becomes a space. Spaces around the value would be taken for padding, so they go.
+pub fn cleaned(cell: Str) -> Text {
+  var spaced = ""
+  for char in cell.chars {
+    spaced.push_char(if char < ' ' or char == '\u{7f}' { ' ' } else { char })
+  }
+
+  spaced.trim()
+}
+
+expect Field.all.size == field_count
+expect cleaned(" \tZoë\r\nLee\0Jr\u{7f}") == "Zoë  Lee Jr"
+expect cleaned(" \n") == ""
