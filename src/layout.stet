@@ -1,0 +1,122 @@
+// Decides which of a customer's values continue, and whether the customer has to be held back.
+import arrays
+import ./fields { Field, cleaned, field_count }
+import ./splitting { Split }
+
+pub const max_continuations = 3
+
+// A customer who can be sent, with a Split for each Field.
+pub type Layout { pub readonly splits: [Split; field_count] }
+  claim every field: Field { @splits[Int(field)].first_width == field.width }
+
+  // No required field is shortened.
+  claim every field: Field {
+    if field.is_required { @splits[Int(field)].is_whole() }
+  }
+
+  claim @splits.sum(split => split.continuation_count()) <= max_continuations
+
+// Why a customer is held back.
+pub type Hold =
+  | blank(Field)
+  | long_id
+  | wide_character(Field)
+  | too_many_continuations(required_needs: [Size; field_count])
+
+// Gives each field what it needs, in order of priority, until the continuations run out.
+fn share(needs: [Size; field_count]) -> [Size; field_count] {
+  claim result.sum() == min(needs.sum(), max_continuations)
+  claim every i in 0..field_count { result[i] <= needs[i] }
+
+  // No field gets a continuation while a more important one is short.
+  claim every i in 0..field_count {
+    every later in i + 1..field_count {
+      if result[later] > 0 { result[i] == needs[i] }
+    }
+  }
+
+  var shares = needs, left: Size = max_continuations
+  for i, need in needs {
+    shares[i] = min(need, left)
+    left -= shares[i]
+  }
+
+  shares
+}
+
+// Returns what's wrong with a required field, however many continuations it might get.
+fn unsendable(field: Field, split: Split) -> Hold? {
+  if split.value.is_empty() { return :blank(field) }
+
+  // Each continuation repeats the id, so the id itself can't continue.
+  if field == :id and split.value.size > field.width { return :long_id }
+  if not split.is_whole() { return :wide_character(field) }
+  none
+}
+
+fn reason_to_hold(splits: [Split; field_count]) -> Hold? {
+  claim (result is none) == fits(splits)
+
+  for field in Field.all {
+    if field.is_required and unsendable(field, splits[Int(field)]) is some(hold) { return hold }
+  }
+
+  needs = arrays.map(Field.all, field => if field.is_required {
+    splits[Int(field)].continuation_count()
+  } else {
+    0
+  })
+
+  if needs.sum() > max_continuations { :too_many_continuations(needs) } else { none }
+}
+
+// The first five fields are the required ones.
+spec fn fits(splits: [Split; field_count]) -> Bool {
+  splits[0].value.size <= 8
+    and (every i in 0..5 { splits[i].value.size > 0 and splits[i].is_whole() })
+    and splits[..5].sum(split => split.continuation_count()) <= 3
+}
+
+// Takes splits that have all the continuations they could use, and leaves each field its share.
+fn Layout.sharing(take splits: [Split; field_count]) -> Layout {
+  proved require every field: Field { splits[Int(field)].first_width == field.width }
+  claim succeeds == fits(old splits)
+  claim if succeeds {
+    every i in 0..field_count { result.splits[i].value == (old splits)[i].value }
+  }
+
+  // A field goes short only when all the continuations are taken, and none by a less important one.
+  claim if succeeds {
+    every i in 0..field_count {
+      if result.splits[i].ends != (old splits)[i].ends {
+        result.splits[..=i].sum(split => split.continuation_count()) == 3
+      }
+    }
+  }
+
+  if reason_to_hold(splits) is some(hold) { fail hold }
+
+  shares = share(arrays.map(splits, split => split.continuation_count()))
+  spec full = splits
+  for i in 0..field_count {
+    invariant every later in i..field_count { splits[later] == full[later] }
+    invariant every done in 0..i {
+      splits[done].value == full[done].value
+        and splits[done].first_width == full[done].first_width
+        and splits[done].ends == full[done].ends[..shares[done] + 1]
+    }
+
+    splits[i].limit_to(shares[i])
+  }
+
+  Layout { splits }
+}
+
+// Fails with a Hold if the customer can't be sent.
+pub fn Layout.of(cells: [Text; field_count]) -> Layout {
+  claim if succeeds {
+    every i in 0..field_count { result.splits[i].value == cleaned(cells[i]) }
+  }
+
+  Layout.sharing(arrays.map(Field.all, field => Split.of(cleaned(cells[Int(field)]), field.width)))
+}

@@ -1,0 +1,56 @@
+import ./samples { cells_with, needing }
+
+fn shares_for(changes: [(Field, Text)]) -> [Size; 8] {
+  arrays.map(Layout.of(cells_with(changes)).splits, split => split.continuation_count())
+}
+
+test "a value that just fills its field needs no continuation, even with spaces around it" {
+  field = each(Field.all)
+  expect shares_for([(field, " " + "x".repeat(field.width) + " ")]).sum() == 0
+}
+
+test "required fields are served first, and then street2, company and note" {
+  all_long = [needing(:note, 1), needing(:company, 1), needing(:street2, 1), needing(:postcode, 1)]
+  expect shares_for(all_long) == [0, 0, 0, 0, 1, 1, 1, 0]
+  expect shares_for([needing(:name, 2), needing(:city, 1), needing(:street2, 1)])
+    == [0, 2, 0, 1, 0, 0, 0, 0]
+}
+
+test "an optional field takes what's left, and is shortened" {
+  layout = Layout.of(cells_with([needing(:name, 2), needing(:company, 2), needing(:note, 1)]))
+  expect layout.splits[Int(Field.company)].kept() == "x".repeat(70)
+  expect layout.splits[Int(Field.note)].kept() == "x".repeat(30)
+}
+
+test "a customer is held back just when the required fields need more than three" {
+  name = each(0..=4)
+  street = each(0..=4)
+  note = each(0, 5)
+  changes = [needing(:name, name), needing(:street, street), needing(:note, note)]
+  if name + street > 3 {
+    expect shares_for(changes) fails :too_many_continuations(_)
+  } else {
+    expect shares_for(changes) == [0, name, street, 0, 0, 0, 0, min(note, 3 - name - street)]
+  }
+}
+
+test "a hold says what each required field needs" {
+  expect shares_for([
+    needing(:name, 1),
+    needing(:city, 3),
+    needing(:note, 1),
+  ]) fails :too_many_continuations([0, 1, 0, 3, 0, 0, 0, 0])
+}
+
+test "a blank required field or a long id holds the customer back" {
+  expect shares_for([(:city, " \n")]) fails :blank(:city)
+  expect shares_for([(:id, "123456789")]) fails :long_id
+}
+
+test "a character too wide for any record holds a customer back only if its field is required" {
+  value: Text = "Ann e" + "\u{301}".repeat(20)
+  expect shares_for([(:name, value)]) fails :wide_character(:name)
+
+  // The company can't use a continuation, so it leaves all three to the note.
+  expect shares_for([(:company, value), needing(:note, 3)]) == [0, 0, 0, 0, 0, 0, 0, 3]
+}

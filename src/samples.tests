@@ -1,0 +1,14 @@
+// Customers for the tests.
+import ./fields { Field }
+
+// Returns an ordinary customer's cells, with some of them replaced.
+pub fn cells_with(changes: [(Field, Text)]) -> [Text; 8] {
+  var cells: [Text; 8] = ["17", "Ann Lee", "1 High St", "Leeds", "LS1 4AP", "", "", ""]
+  for (field, value) in changes { cells[Int(field)] = value }
+  cells
+}
+
+// Returns the field with the shortest value that needs this many continuations.
+pub fn needing(field: Field, count: Int) -> (Field, Text) {
+  (field, "x".repeat(if count == 0 { 1 } else { field.width + 40 * (count - 1) + 1 }))
+}
