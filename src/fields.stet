@@ -1,16 +1,16 @@
 // The fields of a customer, as the mailing house defines them.
 
 // The rows are in the order of a record's columns, which is also their priority for continuations.
-// Widths are in bytes.
-pub table Field | width: Size | is_required: Bool {
-  id            | 8           | true
-  name          | 30          | true
-  street        | 30          | true
-  city          | 20          | true
-  postcode      | 10          | true
-  street2       | 20          | false
-  company       | 30          | false
-  note          | 30          | false
+// Columns and widths are in bytes, and column 0 has the kind of record.
+pub table Field | column: Size | width: Size | is_required: Bool {
+  id            | 1            | 8           | true
+  name          | 9            | 30          | true
+  street        | 39           | 30          | true
+  city          | 69           | 20          | true
+  postcode      | 89           | 10          | true
+  street2       | 99           | 20          | false
+  company       | 119          | 30          | false
+  note          | 149          | 30          | false
 }
 
 pub const field_count = 8

@@ -120,3 +120,7 @@ pub fn Layout.of(cells: [Text; field_count]) -> Layout {
 
   Layout.sharing(arrays.map(Field.all, field => Split.of(cleaned(cells[Int(field)]), field.width)))
 }
+
+pub fn Layout.split(self, field: Field) -> read Split { @splits[Int(field)] }
+
+pub fn Layout.continuation_count(self) -> Size { @splits.sum(split => split.continuation_count()) }

@@ -1,0 +1,103 @@
+// The new writer. legacy/custrec.h describes the records.
+import ./fields { Field }
+import ./layout { Layout }
+import ./legacy { TooManyRecords }
+
+pub const record_size = 180
+const max_records = 999_999_999
+
+// The records of a file that has no trailer yet. There's no counter to get out of step with them.
+pub type Writer { pub readonly bytes: List<u8> }
+  claim @bytes.size % record_size == 0
+
+pub fn Writer.new() -> Writer { Writer { bytes: [] } }
+
+// Adds the customer's own record, and then its continuations, numbered from 1.
+pub fn Writer.add(edit self, layout: Layout) {
+  claim @bytes.size == old @bytes.size + record_size * (1 + layout.continuation_count())
+
+  @bytes.extend(customer_record(layout))
+  id = layout.split(:id).piece(0)
+  var number = 0
+  for field in Field.all {
+    split = layout.split(field)
+    for index in 1..split.ends.size {
+      number += 1
+      @bytes.extend(continuation_record(id, number, field, split.start(index), split.piece(index)))
+    }
+  }
+}
+
+// Returns the whole file, with its trailer.
+pub fn Writer.finish(take self) -> List<u8> {
+  claim succeeds == ((old self).bytes.size / record_size <= 999_999_999)
+  claim if succeeds {
+    spec body = (old self).bytes
+    result.size == body.size + 180
+      and result[..body.size] == body
+      and is_trailer(result[body.size..], body.size / 180)
+  }
+
+  var file = take @bytes
+  file.extend(trailer(file.size / record_size))
+  file
+}
+
+spec fn is_trailer(record: [u8], count: Int) -> Bool {
+  record.size == 180 and record[0] == 'T' and record[1..10].parse_digits(10) == count
+}
+
+fn trailer(count: Size) -> List<u8> {
+  claim succeeds == (count <= 999_999_999)
+  claim if succeeds { is_trailer(result, count) }
+
+  if count > max_records { fail TooManyRecords {} }
+  var record = blank_record('T')
+  put(edit record, 1, count.zero_pad(9))
+  record
+}
+
+fn customer_record(layout: Layout) -> List<u8> {
+  claim result.size == 180 and result[0] == 'C' and result[179] == '\n'
+  claim every field: Field {
+    holds(result, field.column, field.width, layout.split(field).piece(0))
+  }
+
+  var record = blank_record('C')
+  for field in Field.all { put(edit record, field.column, layout.split(field).piece(0)) }
+  record
+}
+
+fn continuation_record(id: Str, number: Int, field: Field, offset: Size, piece: Str) -> List<u8> {
+  require id.size <= 8, 1 <= number <= 3, offset <= 999, piece.size <= 40
+  claim result.size == 180 and holds(result, 14, 40, piece)
+
+  var record = blank_record('X')
+  put(edit record, 1, id)
+  put(edit record, 9, "{number}{Int(field) + 1}{offset.zero_pad(3)}")
+  put(edit record, 14, piece)
+  record
+}
+
+// These columns of the record have all of the text, and then only spaces.
+spec fn holds(record: [u8], column: Int, width: Int, text: [u8]) -> Bool {
+  text.size <= width and 0 <= column and column + width <= record.size and every i in 0..width {
+    record[column + i] == if i < text.size { text[i] } else { ' ' }
+  }
+}
+
+fn blank_record(kind: u8) -> List<u8> {
+  var record = List.filled(record_size, u8(' '))
+  record[0] = kind
+  record[record_size - 1] = '\n'
+  record
+}
+
+fn put(edit record: [u8], column: Size, text: [u8]) {
+  require column + text.size <= record.size
+  claim every i in 0..record.size {
+    record[i] == if column <= i < column + text.size { text[i - column] } else { (old record)[i] }
+  }
+
+  for i, byte in text { record[column + i] = byte }
+}
