@@ -1,4 +1,5 @@
 // Customers for the tests.
+import ./customers { Customer }
 import ./fields { Field }
 
 // Returns an ordinary customer's cells, with some of them replaced.
@@ -11,4 +12,9 @@ pub fn cells_with(changes: [(Field, Text)]) -> [Text; 8] {
 // Returns the field with the shortest value that needs this many continuations.
 pub fn needing(field: Field, count: Int) -> (Field, Text) {
   (field, "x".repeat(if count == 0 { 1 } else { field.width + 40 * (count - 1) + 1 }))
+}
+
+// Returns a customer for each list of changes, starting at line 2.
+pub fn customers_with(changes: [List<(Field, Text)>]) -> List<Customer> {
+  List.filled_by(changes.size, i => Customer { line: i + 2, cells: cells_with(changes[i]) })
 }
