@@ -3,7 +3,7 @@ import ./customers { Customer }
 import ./fields { Field }
 import ./layout { Hold, Layout }
 import ./legacy { Entry, Legacy }
-import ./records { Writer }
+import ./records { Writer, record_size }
 
 pub type Outcome = sent(Layout) | held(Hold)
 
@@ -34,6 +34,11 @@ pub fn Export.of(customers: [Customer]) -> Export {
   if not is_read_back(outcomes, entries) { fail Misread {} }
   Export { file, outcomes, entries }
 }
+
+pub fn Export.held_count(self) -> Size { @outcomes.count(outcome => outcome is :held(_)) }
+
+// Returns the number of records before the trailer.
+pub fn Export.record_count(self) -> Int { @file.size / record_size - 1 }
 
 fn outcome_for(customer: Customer) -> Outcome {
   layout = Layout.of(customer.cells) catch hold { return :held(hold) }
