@@ -1,0 +1,94 @@
+// These tests run the real main, and the real C module, on a simulated machine.
+import server/scenarios {
+  CommandResult, check_all_or_nothing, read_file, run_command, start_command, write_file,
+}
+import ./legacy { Legacy }
+
+const header = "id,name,street,city,postcode\n"
+const ann = "1,Ann Lee,1 High St,Leeds,LS1 4AP\n"
+
+// Runs a scene on a machine that has these customers, and the file from an earlier run.
+fn with_customers(input: Str, scene: fn()) {
+  scenarios.run(main, autostart: false, files: [("in", input), ("out", "earlier")], scene)
+}
+
+fn record(start: Str) -> Text { start.pad_end(179) + "\n" }
+
+fn expect_refusal(arguments: Str, exit_code: u8, message: Str) {
+  expect run_command(arguments)
+    == CommandResult { exit_code, stderr: "customer-export: {message}\n" }
+  expect read_file("out") == "earlier"
+}
+
+const ann_record =
+  "C1       Ann Lee                       1 High St                     Leeds               LS1 4AP"
+
+test "the file is saved, and the report is printed" with scenarios {
+  with_customers(header + ann, () => {
+    stdout = """
+      Sent: 1, of whom 0 with an optional field shortened
+      Held back: 0
+      Customers on whom the writers differ: 0
+      Trailer's count: 1 (old writer: 1)
+
+      """
+    expect run_command("in out") == CommandResult { stdout }
+    expect read_file("out") == record(ann_record) + record("T000000001")
+  })
+}
+
+test "if anyone is held back, the rest are saved and the exit code is 1" with scenarios {
+  with_customers(header + "2,Bo,,York,YO1\n" + ann, () => {
+    ran = run_command("in out")
+    expect ran.exit_code == 1 and ran.stdout.starts_with(`line 2, id "2": HELD BACK`)
+    expect read_file("out") == record(ann_record) + record("T000000001")
+  })
+}
+
+test "input that can't be read leaves the earlier file alone" with scenarios {
+  with_customers(header + ann + "2,Bo\n", () => {
+    expect_refusal("in out", 2, "a row has a different number of cells than the header, on line 3")
+    expect_refusal("absent out", 2, `"absent": no such file or folder`)
+    write_file("in", "id,name\n")
+    expect_refusal("in out", 2, "the header has no column named street")
+    write_file("in", concat([header, "1,Zo", [0xeb], ",1 High St,Leeds,LS1\n"]))
+    expect_refusal("in out", 2, `"in": it isn't UTF-8 text`)
+  })
+}
+
+test "the customers are never overwritten" with scenarios {
+  with_customers(header + ann, () => {
+    expect_refusal("in ./in", 2, "OUT would overwrite CUSTOMERS")
+    expect read_file("in") == header + ann
+  })
+}
+
+test "a file that can't be saved has no report" with scenarios {
+  with_customers(
+    header + ann,
+    () => expect_refusal("in absent/out", 3, `"absent/out": no such file or folder`),
+  )
+}
+
+test "a report that's lost isn't a success" with scenarios {
+  with_customers(header + ann, () => {
+    process = start_command("in out")
+    process.close_output()
+    expect process.wait_for_exit(1m) == 3
+  })
+}
+
+test "nothing is saved if the old reader disagrees" with scenarios {
+  with_customers(header + ann, () => {
+    Legacy.read.answer_next([])
+    expect_refusal(
+      "in out",
+      4,
+      "nothing was saved, because the old reader didn't get back what was written",
+    )
+  })
+}
+
+test "whatever fails, the file is the earlier one or the whole new one" with scenarios {
+  with_customers(header + ann, () => check_all_or_nothing("in out"))
+}
