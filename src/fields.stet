@@ -18,6 +18,8 @@ pub const field_count = 8
 // Returns a cell as the format holds it. A control byte, such as a line break, could end a record
 // early, so it becomes a space. Spaces around the value would be taken for padding, so they go.
 pub fn cleaned(cell: Str) -> Text {
+  claim every byte in result.bytes { byte >= ' ' }
+
   var spaced = ""
   for char in cell.chars {
     spaced.push_char(if char < ' ' or char == '\u{7f}' { ' ' } else { char })

@@ -112,10 +112,20 @@ fn Layout.sharing(take splits: [Split; field_count]) -> Layout {
   Layout { splits }
 }
 
+spec fn is_ordinary(field: Field, value: Str) -> Bool {
+  value.size <= field.width and (value.size > 0 or not field.is_required)
+}
+
 // Fails with a Hold if the customer can't be sent.
 pub fn Layout.of(cells: [Text; field_count]) -> Layout {
   claim if succeeds {
     every i in 0..field_count { result.splits[i].value == cleaned(cells[i]) }
+  }
+
+  // Whoever has every required field, and nothing too long, is sent whole on one record.
+  claim if (every field: Field { is_ordinary(field, cleaned(cells[Int(field)])) }) {
+    succeeds
+      and every split in result.splits { split.is_whole() and split.continuation_count() == 0 }
   }
 
   Layout.sharing(arrays.map(Field.all, field => Split.of(cleaned(cells[Int(field)]), field.width)))

@@ -47,7 +47,11 @@ pub fn Split.of(take value: Text, first_width: Size) -> Split {
   Split { value, first_width, ends }
 }
 
-pub fn Split.continuation_count(self) -> Size { @ends.size - 1 }
+pub fn Split.continuation_count(self) -> Size {
+  claim result + 1 == @ends.size
+
+  @ends.size - 1
+}
 
 // Returns the offset in the value at which a piece starts.
 pub fn Split.start(self, index: Size) -> Size {
@@ -59,13 +63,21 @@ pub fn Split.start(self, index: Size) -> Size {
 pub fn Split.piece(self, index: Size) -> Str {
   require index < @ends.size
 
+  // Each piece carries on from the one before it, with no gap or overlap.
+  claim result
+    == if index == 0 { @value[..@ends[0]] } else { @value[@ends[index - 1]..@ends[index]] }
+
   @value[@start(index)..@ends[index]]
 }
 
 // Returns the part of the value that the pieces hold.
 pub fn Split.kept(self) -> Str { @value[..@ends[@ends.size - 1]] }
 
-pub fn Split.is_whole(self) -> Bool { @ends[@ends.size - 1] == @value.size }
+pub fn Split.is_whole(self) -> Bool {
+  claim result == (@kept() == @value)
+
+  @ends[@ends.size - 1] == @value.size
+}
 
 // Drops the pieces that would need more continuations than this.
 pub fn Split.limit_to(edit self, continuation_count: Size) {
