@@ -17,3 +17,16 @@
 5. The trailer's count equals the records actually written.
 6. Every customer is either in the file or reported as held back, and nobody who fits is held back.
 7. A file is saved only if the old reader gets back from it just what was meant to be sent.
+
+## Other rules
+- Both writers turn ASCII control bytes, such as line breaks, into spaces, and drop the spaces around
+  a value. That doesn't count as shortening, and isn't reported.
+- The old writer skips a customer with a blank required field, so rule 1 holds for them too.
+- Values are cut at the last whole character that fits, and not between words.
+- An optional value is shortened at a character that's too wide for a continuation.
+- Customers keep their order. Repeated ids are written, as they were by the old writer.
+- Column names ignore case and the spaces around them. Other columns are ignored, and the report
+  names them.
+- One malformed row, or any text that isn't UTF-8, refuses the whole CSV.
+- OUT is replaced, even if everyone is held back, but never if it's the CSV itself.
+- A file of more than 999,999,999 records is refused, since its trailer couldn't count them.
