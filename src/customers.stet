@@ -1,5 +1,4 @@
 // Reads the office's list of customers, which is CSV with a header row.
-import arrays
 import csv
 import ./fields { Field, field_count }
 
@@ -24,8 +23,11 @@ pub fn parse(text: Str) -> CustomerList {
   ignored_columns = reader.names.filter(name => Field.from_name(name) is none)
   var customers = List<Customer>()
   while reader.next() {
-    // Only an optional field can have no column.
-    cells = arrays.map(Field.all, field => Text(reader.get(field.name) else ""))
+    var cells: [Text; field_count] = [""; field_count]
+    for i, field in Field.all {
+      if reader.get(field.name) is some(cell) { cells[i] = cell }
+    }
+
     customers.push(Customer { line: reader.line, cells })
   }
 

@@ -1,12 +1,12 @@
 // Decides which of a customer's values continue, and whether the customer has to be held back.
-import arrays
 import ./fields { Field, cleaned, field_count }
 import ./splitting { Split }
 
 pub const max_continuations = 3
 
 // A customer who can be sent, with a Split for each Field.
-pub type Layout { pub readonly splits: [Split; field_count] }
+pub type Layout { pub readonly splits: List<Split> }
+  claim @splits.size == field_count
   claim every field: Field { @splits[Int(field)].first_width == field.width }
 
   // No required field is shortened.
@@ -21,10 +21,12 @@ pub type Hold =
   | blank(Field)
   | long_id
   | wide_character(Field)
-  | too_many_continuations(required_needs: [Size; field_count])
+  | too_many_continuations(required_needs: List<Size>)
 
 // Gives each field what it needs, in order of priority, until the continuations run out.
-fn share(needs: [Size; field_count]) -> [Size; field_count] {
+fn share(needs: [Size]) -> List<Size> {
+  proved require needs.size == field_count
+  claim result.size == field_count
   claim result.sum() == min(needs.sum(), max_continuations)
   claim every i in 0..field_count { result[i] <= needs[i] }
 
@@ -35,7 +37,7 @@ fn share(needs: [Size; field_count]) -> [Size; field_count] {
     }
   }
 
-  var shares = needs, left: Size = max_continuations
+  var shares = copy needs, left: Size = max_continuations
   for i, need in needs {
     shares[i] = min(need, left)
     left -= shares[i]
@@ -54,14 +56,15 @@ fn unsendable(field: Field, split: Split) -> Hold? {
   none
 }
 
-fn reason_to_hold(splits: [Split; field_count]) -> Hold? {
+fn reason_to_hold(splits: [Split]) -> Hold? {
+  proved require splits.size == field_count
   claim (result is none) == fits(splits)
 
   for field in Field.all {
     if field.is_required and unsendable(field, splits[Int(field)]) is some(hold) { return hold }
   }
 
-  needs = arrays.map(Field.all, field => if field.is_required {
+  needs = Field.all.map(field => if field.is_required {
     splits[Int(field)].continuation_count()
   } else {
     0
@@ -71,14 +74,15 @@ fn reason_to_hold(splits: [Split; field_count]) -> Hold? {
 }
 
 // The first five fields are the required ones.
-spec fn fits(splits: [Split; field_count]) -> Bool {
+spec fn fits(splits: [Split]) -> Bool {
   splits[0].value.size <= 8
     and (every i in 0..5 { splits[i].value.size > 0 and splits[i].is_whole() })
     and splits[..5].sum(split => split.continuation_count()) <= 3
 }
 
 // Takes splits that have all the continuations they could use, and leaves each field its share.
-fn Layout.sharing(take splits: [Split; field_count]) -> Layout {
+fn Layout.sharing(take splits: List<Split>) -> Layout {
+  proved require splits.size == field_count
   proved require every field: Field { splits[Int(field)].first_width == field.width }
   claim succeeds == fits(old splits)
   claim if succeeds {
@@ -96,9 +100,10 @@ fn Layout.sharing(take splits: [Split; field_count]) -> Layout {
 
   if reason_to_hold(splits) is some(hold) { fail hold }
 
-  shares = share(arrays.map(splits, split => split.continuation_count()))
+  shares = share(splits.map(split => split.continuation_count()))
   spec full = splits
   for i in 0..field_count {
+    invariant splits.size == field_count
     invariant every later in i..field_count { splits[later] == full[later] }
     invariant every done in 0..i {
       splits[done].value == full[done].value
@@ -128,7 +133,7 @@ pub fn Layout.of(cells: [Text; field_count]) -> Layout {
       and every split in result.splits { split.is_whole() and split.continuation_count() == 0 }
   }
 
-  Layout.sharing(arrays.map(Field.all, field => Split.of(cleaned(cells[Int(field)]), field.width)))
+  Layout.sharing(Field.all.map(field => Split.of(cleaned(cells[Int(field)]), field.width)))
 }
 
 pub fn Layout.split(self, field: Field) -> read Split { @splits[Int(field)] }

@@ -1,7 +1,7 @@
 import ./samples { cells_with, needing }
 
-fn shares_for(changes: [(Field, Text)]) -> [Size; 8] {
-  arrays.map(Layout.of(cells_with(changes)).splits, split => split.continuation_count())
+fn shares_for(changes: [(Field, Text)]) -> List<Size> {
+  Layout.of(cells_with(changes)).splits.map(split => split.continuation_count())
 }
 
 test "a value that just fills its field needs no continuation, even with spaces around it" {

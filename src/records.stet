@@ -19,9 +19,16 @@ pub fn Writer.add(edit self, layout: Layout) {
   @bytes.extend(customer_record(layout))
   id = layout.split(:id).piece(0)
   var number = 0
-  for field in Field.all {
-    split = layout.split(field)
+  for i, field in Field.all {
+    invariant number == layout.splits[..i].sum(done => done.continuation_count())
+    invariant @bytes.size == old @bytes.size + record_size * (1 + number)
+
+    split = layout.splits[i]
+    spec earlier = number
     for index in 1..split.ends.size {
+      invariant number == earlier + index - 1
+      invariant @bytes.size == old @bytes.size + record_size * (1 + number)
+
       number += 1
       @bytes.extend(continuation_record(id, number, field, split.start(index), split.piece(index)))
     }
