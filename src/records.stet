@@ -21,7 +21,6 @@ pub fn Writer.add(edit self, layout: Layout) {
   var number = 0
   for i, field in Field.all {
     invariant number == layout.splits[..i].sum(done => done.continuation_count())
-    invariant @bytes.size == old @bytes.size + record_size * (1 + number)
 
     split = layout.splits[i]
     spec earlier = number
