@@ -1,9 +1,11 @@
-// Compares whole files with those of a slow model, which is written from README.md and shares no
-// code with the writer.
+// Compares whole files and reports with those of a slow model, which is written from README.md and
+// shares no code with the program.
 import ./comparison
-import ./customers { Customer }
+import ./customers
 import ./exporting { Export }
+import ./report
 
+const names = ["id", "name", "street", "city", "postcode", "street2", "company", "note"]
 const widths = [8, 30, 30, 20, 10, 20, 30, 30]
 const required_count = 5
 
@@ -69,51 +71,144 @@ fn take_piece(edit value: Characters, width: Int) -> Text {
   piece
 }
 
-// Returns no records for a customer who is held back.
-fn records_for(take values: List<Characters>) -> List<Text> {
-  id = values[0].join("")
-  if id.size > 8 or values[..required_count].any(value => value.is_empty()) { return [] }
+// A customer's records, and how much of each value they have.
+data Sent { records: List<Text>, kept: List<Text> }
 
-  var records: List<Text> = ["C"]
+// Returns none for a customer who is held back.
+fn send(take values: List<Characters>) -> Sent? {
+  id = values[0].join("")
+  if id.size > 8 or has_blank(values) { return none }
+
+  var records: List<Text> = ["C"], kept = List<Text>()
   for field, width in widths {
-    first = take_piece(edit values[field], width)
-    records[0].add(padded(first, width))
-    var offset = first.size
+    var so_far = take_piece(edit values[field], width)
+    records[0].add(padded(so_far, width))
     while records.size <= 3 {
       piece = take_piece(edit values[field], 40)
       if piece.is_empty() { break }
-      records.push("X{padded(id, 8)}{records.size}{field + 1}{offset.zero_pad(3)}{piece}")
-      offset += piece.size
+      records.push("X{padded(id, 8)}{records.size}{field + 1}{so_far.size.zero_pad(3)}{piece}")
+      so_far.add(piece)
     }
 
-    if field < required_count and not values[field].is_empty() { return [] }
+    if field < required_count and not values[field].is_empty() { return none }
+    kept.push(so_far)
   }
 
-  records
+  Sent { records, kept }
+}
+
+fn has_blank(values: [Characters]) -> Bool {
+  values[..required_count].any(value => value.is_empty())
+}
+
+// Returns the one record that the old writer makes, or none at all for a customer that it skips.
+fn old_records(values: [Characters]) -> List<List<u8>> {
+  if has_blank(values) { return [] }
+
+  var record: List<u8> = ['C']
+  for field, width in widths {
+    record.extend(concat([values[field].join(""), " ".repeat(30)])[..width])
+  }
+
+  [record]
+}
+
+// What a run should make of the customers so far.
+data Model {
+  records: List<Text> = [],
+  report: List<Text> = [],
+  sent: Int = 0,
+  shortened: Int = 0,
+  held: Int = 0,
+  differing: Int = 0,
+  old_count: Int = 0,
+}
+
+fn Model.add(edit self, line: Int, values: List<Characters>) {
+  sent = send(values)
+  records = sent?.records else []
+  @records.extend(records)
+  @old_count += old_records(values).size
+  if records.map(record => copy record.bytes) != old_records(values) { @differing += 1 }
+  if sent is none { @held += 1 } else { @sent += 1 }
+
+  var details = List<Text>(), has_shortened = false
+  for field, width in widths {
+    value = values[field].join("")
+    if value.size <= width { continue }
+    kept = sent?.kept[field]
+    is_shortened = kept is not none and kept != value
+    details.push("  {names[field]}{if is_shortened { " (SHORTENED)" } else { "" }}: \"{value}\"")
+    if kept is some(text) {
+      details.push(if is_shortened { "    new: \"{text.trim_end()}\"" } else { "    new: whole" })
+    }
+
+    has_shortened = has_shortened or is_shortened
+  }
+
+  if has_shortened { @shortened += 1 }
+  if sent is none or not details.is_empty() {
+    verdict = if sent is none { "HELD BACK" } else { "sent" }
+    @report.push("line {line}, id \"{values[0].join("")}\": {verdict}")
+    @report.append(details)
+  }
+}
+
+fn Model.file(self) -> Text {
+  records = @records + ["T{@records.size.zero_pad(9)}"]
+  records.map(record => padded(record, 179) + "\n").join("")
+}
+
+fn Model.totals(self) -> List<Text> {
+  [
+    "Sent: {@sent}, of whom {@shortened} with an optional field shortened",
+    "Held back: {@held}",
+    "Customers on whom the writers differ: {@differing}",
+    "Trailer's count: {@records.size} (old writer: {@old_count})",
+  ]
+}
+
+// Leaves out the wording of holds and of what the old writer did, which report.tests covers.
+fn outline(text: Str) -> List<Text> {
+  var lines = List<Text>()
+  for line in text.lines() {
+    if line.is_empty() or line.starts_with("    old: ") or line.starts_with("  the old ") {
+      continue
+    }
+
+    (heading, reason) = line.cut_text("HELD BACK: ")
+    lines.push(if reason is none { line } else { heading + "HELD BACK" })
+  }
+
+  lines
 }
 
 fn expect_same_as_model(rows: [List<Edit>]) {
-  var customers = List<Customer>(), records = List<Text>()
+  var input = names.join(",") + "\n", line = 2, model = Model {}
   for edits in rows {
-    typed = cells_after(edits)
-    var cells: [Text; 8] = ["", "", "", "", "", "", "", ""]
-    for field, cell in typed { cells[field] = cell.join("") }
-    customers.push(Customer { line: 2, cells })
-    records.append(records_for(typed.map(cell => value_of(cell))))
+    cells = cells_after(edits)
+    model.add(line, cells.map(cell => value_of(cell)))
+    row = cells.map(cell => "\"{cell.join("")}\"").join(",") + "\n"
+    input.add(row)
+    line += row.count("\n")
   }
 
-  records.push("T{records.size.zero_pad(9)}")
-  export = Export.of(customers)
-  expect export.file.utf8() == records.map(record => padded(record, 179) + "\n").join("")
-  _ = comparison.compare(customers, export)
+  list = customers.parse(input)
+  export = Export.of(list.customers)
+  expect export.file.utf8() == model.file()
+
+  differences = comparison.compare(list.customers, export)
+  expect outline(report.text(export, differences, [])) == model.report + model.totals()
 }
 
 expect characters.size == 16
 
-test "the whole file matches the model's" (rows: List<List<Edit>>) { expect_same_as_model(rows) }
+test "the file and the report match the model's" (rows: List<List<Edit>>) {
+  expect_same_as_model(rows)
+}
 
 // Generated edits seldom land exactly on a limit.
-test "so it does with each character alone in each field, first in it, and at its edges" {
+test "so they do with each character alone in each field, first in it, and at its edges" {
   column = each(0..8)
   var rows = List<List<Edit>>()
   for kind in 0..16 {
