@@ -15,17 +15,56 @@ pub table Field | column: Size | width: Size | is_required: Bool {
 
 pub const field_count = 8
 
+// Any byte but a space or an ASCII control byte.
+pub spec fn is_text(byte: u8) -> Bool { byte > ' ' and byte != 0x7f }
+
+spec fn with_spaces(bytes: [u8]) -> [u8] {
+  bytes.map(byte => if is_text(byte) { byte } else { ' ' })
+}
+
+// The value that a cell stands for, which is what has to reach the mailing house.
+pub spec fn value_of(cell: [u8]) -> [u8] { with_spaces(cell).trim() }
+
 // Returns a cell as the format holds it. A control byte, such as a line break, could end a record
 // early, so it becomes a space. Spaces around the value would be taken for padding, so they go.
 pub fn cleaned(cell: Str) -> Text {
+  claim result.bytes == value_of(cell)
   claim every byte in result.bytes { byte >= ' ' }
+
+  // No text is lost, added or reordered.
+  claim result.bytes.filter(is_text) == cell.bytes.filter(is_text) by { value_has_the_text(cell) }
 
   var spaced = ""
   for char in cell.chars {
+    invariant spaced.bytes + with_spaces(_rest) == with_spaces(cell)
+
     spaced.push_char(if char < ' ' or char == '\u{7f}' { ' ' } else { char })
   }
 
   spaced.trim()
+}
+
+proof fn value_has_the_text(cell: [u8]) {
+  claim value_of(cell).filter(is_text) == cell.filter(is_text)
+
+  spaces_keep_the_text(cell)
+  trim_keeps_the_text(with_spaces(cell))
+}
+
+proof fn spaces_keep_the_text(bytes: [u8]) {
+  claim with_spaces(bytes).filter(is_text) == bytes.filter(is_text)
+}
+
+proof fn trim_keeps_the_text(bytes: [u8]) {
+  claim bytes.trim().filter(is_text) == bytes.filter(is_text)
+
+  start = spaces_from(bytes, 0)
+  end = spaces_back(bytes, start, bytes.size)
+  prove every i in 0..start { not is_text(bytes[i]) }
+  prove every i in end..bytes.size { not is_text(bytes[i]) }
+  prove bytes == bytes[..start] + bytes[start..end] + bytes[end..]
+  prove bytes[..start].filter(is_text).size == 0
+  prove bytes[end..].filter(is_text).size == 0
 }
 
 expect Field.all.size == field_count
