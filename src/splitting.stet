@@ -1,7 +1,27 @@
 // Cuts a value into the pieces that records can hold.
 import unicode
 
+part proofs/splitting
+
 pub const continuation_width = 40
+
+// Where a piece ends if it's as full as it can be: at the end of the value if that fits, or else at
+// the start of the first character that doesn't.
+spec fn furthest_end(value: Str, start: Int, width: Size) -> Int {
+  require value.is_boundary(start)
+  claim start <= result <= min(start + width, value.size) and value.is_boundary(result)
+
+  if value.size <= start + width { return value.size }
+  start + unicode.grapheme_start(value[start..], width)
+}
+
+// How many bytes of a value fit in its field and this many continuations.
+pub spec fn reach(value: Str, first_width: Size, continuation_count: Int) -> Int {
+  claim 0 <= result <= value.size and value.is_boundary(result)
+
+  if continuation_count <= 0 { return furthest_end(value, 0, first_width) }
+  furthest_end(value, reach(value, first_width, continuation_count - 1), 40)
+}
 
 // Piece 0 is for the customer's own record, and each later one is for a continuation.
 pub type Split {
@@ -16,12 +36,16 @@ pub type Split {
   // No piece ends among the bytes of one code point.
   claim every end in @ends { end <= @value.size and @value.is_boundary(end) }
 
+  // Each piece is as full as it can be.
+  claim every i, end in @ends { end == reach(@value, @first_width, i) }
+
 // Returns the end of the longest piece from `start` that fits, without parting a letter from its
 // accents or an emoji from its modifiers.
 fn piece_end(value: Str, start: Size, width: Size) -> Size {
   require value.is_boundary(start)
   claim start <= result <= min(start + width, value.size) and value.is_boundary(result)
   claim if value.size <= start + width { result == value.size }
+  claim result == furthest_end(value, start, width)
 
   rest = value[start..]
   if rest.size <= width { value.size } else { start + unicode.grapheme_start(rest, width) }
@@ -35,13 +59,26 @@ pub fn Split.of(take value: Text, first_width: Size) -> Split {
     result.is_whole() and result.continuation_count() == 0
   }
 
+  // It stops short only where no number of continuations would get any further.
+  claim every count: Size {
+    reach(result.value, first_width, count) <= result.kept().size
+  }
+
   var end = piece_end(value, 0, first_width)
   var ends: List<Size> = [end]
   while end < value.size {
+    invariant end == reach(value, first_width, ends.size - 1)
+    invariant every i, each_end in ends { each_end == reach(value, first_width, i) }
+
     next = piece_end(value, end, continuation_width)
     if next == end { break }
     ends.push(next)
     end = next
+  }
+
+  prove every count: Size { reach(value, first_width, count) <= end } by {
+    stays_stuck(value, first_width, ends.size - 1, count)
+    reach_grows(value, first_width, min(count, ends.size - 1), ends.size - 1)
   }
 
   Split { value, first_width, ends }

@@ -56,3 +56,46 @@ test "a limit drops the last pieces" {
   split.limit_to(1)
   expect split.kept() == "x".repeat(45) and not split.is_whole()
 }
+
+// Code points that join with their neighbors, by each of Unicode's rules.
+table Joiner      | text: Str {
+  letter          | "a"
+  space           | " "
+  accent          | "\u{301}"
+  half_flag       | "\u{1f1f3}"
+  emoji           | "👩"
+  skin_tone       | "\u{1f3fd}"
+  emoji_joiner    | "\u{200d}"
+  hangul_initial  | "\u{1100}"
+  hangul_vowel    | "\u{1161}"
+  hangul_final    | "\u{11a8}"
+  hangul_syllable | "한"
+  consonant       | "क"
+  virama          | "\u{94d}"
+  vowel_sign      | "\u{93f}"
+  prefix          | "\u{600}"
+  control         | "\u{85}"
+}
+
+// This is what the proofs take for granted, as `are_character_edges`.
+fn expect_cuts_at_last_edge(value: Str) {
+  var edges: List<Size> = [0]
+  for character in unicode.graphemes(value) { edges.push(edges[edges.size - 1] + character.size) }
+  for start in edges {
+    for width in 0..=40 {
+      expect piece_end(value, start, width) == edges.filter(edge => edge <= start + width).max()
+    }
+  }
+}
+
+test "a piece ends at the last edge between characters that's in range" (joiners: List<Joiner>) {
+  expect_cuts_at_last_edge(joiners.first_items(30).map(joiner => joiner.text).join(""))
+}
+
+test "so it does for every three joiners in a row, and for a run of them" {
+  first = each(Joiner.all).text
+  for second in Joiner.all {
+    expect_cuts_at_last_edge("{first}{second.text}".repeat(9))
+    for third in Joiner.all { expect_cuts_at_last_edge("{first}{second.text}{third.text}") }
+  }
+}
