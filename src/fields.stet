@@ -23,12 +23,16 @@ spec fn with_spaces(bytes: [u8]) -> [u8] {
 }
 
 // The value that a cell stands for, which is what has to reach the mailing house.
-pub spec fn value_of(cell: [u8]) -> [u8] { with_spaces(cell).trim() }
+pub spec fn value_of(cell: Str) -> Str {
+  prove is_utf8(with_spaces(cell))
+
+  with_spaces(cell).trim()
+}
 
 // Returns a cell as the format holds it. A control byte, such as a line break, could end a record
 // early, so it becomes a space. Spaces around the value would be taken for padding, so they go.
 pub fn cleaned(cell: Str) -> Text {
-  claim result.bytes == value_of(cell)
+  claim result == value_of(cell)
   claim every byte in result.bytes { byte >= ' ' }
 
   // No text is lost, added or reordered.
@@ -44,8 +48,8 @@ pub fn cleaned(cell: Str) -> Text {
   spaced.trim()
 }
 
-proof fn value_has_the_text(cell: [u8]) {
-  claim value_of(cell).filter(is_text) == cell.filter(is_text)
+proof fn value_has_the_text(cell: Str) {
+  claim value_of(cell).bytes.filter(is_text) == cell.bytes.filter(is_text)
 
   spaces_keep_the_text(cell)
   trim_keeps_the_text(with_spaces(cell))

@@ -1,6 +1,6 @@
 // Decides which of a customer's values continue, and whether the customer has to be held back.
-import ./fields { Field, cleaned, field_count }
-import ./splitting { Split }
+import ./fields { Field, cleaned, field_count, value_of }
+import ./splitting { Split, reach }
 
 pub const max_continuations = 3
 
@@ -14,7 +14,12 @@ pub type Layout { pub readonly splits: List<Split> }
     if field.is_required { @splits[Int(field)].is_whole() }
   }
 
-  claim @splits.sum(split => split.continuation_count()) <= max_continuations
+  claim @splits.sum(split => split.continuation_count()) <= 3
+
+  // A field goes short only when all the continuations are taken, and none by a less important one.
+  claim every i in 0..field_count {
+    @splits[i].needs_no_more() or @splits[..=i].sum(split => split.continuation_count()) == 3
+  }
 
 // Why a customer is held back.
 pub type Hold =
@@ -84,18 +89,10 @@ spec fn fits(splits: [Split]) -> Bool {
 fn Layout.sharing(take splits: List<Split>) -> Layout {
   proved require splits.size == field_count
   proved require every field: Field { splits[Int(field)].first_width == field.width }
+  proved require every split in splits { split.needs_no_more() }
   claim succeeds == fits(old splits)
   claim if succeeds {
     every i in 0..field_count { result.splits[i].value == (old splits)[i].value }
-  }
-
-  // A field goes short only when all the continuations are taken, and none by a less important one.
-  claim if succeeds {
-    every i in 0..field_count {
-      if result.splits[i].ends != (old splits)[i].ends {
-        result.splits[..=i].sum(split => split.continuation_count()) == 3
-      }
-    }
   }
 
   if reason_to_hold(splits) is some(hold) { fail hold }
@@ -117,23 +114,73 @@ fn Layout.sharing(take splits: List<Split>) -> Layout {
   Layout { splits }
 }
 
-spec fn is_ordinary(field: Field, value: Str) -> Bool {
-  value.size <= field.width and (value.size > 0 or not field.is_required)
+// The fewest continuations that hold all of a field's value, or 4 if three don't.
+spec fn need(cells: [Text; field_count], field: Field) -> Int {
+  opaque
+  value = value_of(cells[Int(field)])
+  if reach(value, field.width, 0) == value.size { return 0 }
+  if reach(value, field.width, 1) == value.size { return 1 }
+  if reach(value, field.width, 2) == value.size { return 2 }
+  if reach(value, field.width, 3) == value.size { 3 } else { 4 }
+}
+
+pub spec fn can_be_sent(cells: [Text; field_count]) -> Bool {
+  (every i in 0..5 { value_of(cells[i]).size > 0 })
+    and value_of(cells[0]).size <= 8
+    and need(cells, :name) + need(cells, :street) + need(cells, :city) + need(cells, :postcode) <= 3
+}
+
+// This is what it means to need no continuation.
+pub spec fn every_value_fits(cells: [Text; field_count]) -> Bool {
+  every field: Field { value_of(cells[Int(field)]).size <= field.width }
+}
+
+pub spec fn Layout.is_for(self, cells: [Text; field_count]) -> Bool {
+  every i in 0..field_count { @splits[i].value == value_of(cells[i]) }
 }
 
 // Fails with a Hold if the customer can't be sent.
 pub fn Layout.of(cells: [Text; field_count]) -> Layout {
-  claim if succeeds {
-    every i in 0..field_count { result.splits[i].value == cleaned(cells[i]) }
-  }
+  claim succeeds == can_be_sent(cells)
+  claim if succeeds { result.is_for(cells) }
 
   // Whoever has every required field, and nothing too long, is sent whole on one record.
-  claim if (every field: Field { is_ordinary(field, cleaned(cells[Int(field)])) }) {
+  claim if every_value_fits(cells) and (every i in 0..5 { value_of(cells[i]).size > 0 }) {
     succeeds
       and every split in result.splits { split.is_whole() and split.continuation_count() == 0 }
   }
 
-  Layout.sharing(Field.all.map(field => Split.of(cleaned(cells[Int(field)]), field.width)))
+  splits = Field.all.map(field => Split.of(cleaned(cells[Int(field)]), field.width))
+  prove every field: Field {
+    need(cells, field)
+      == if splits[Int(field)].is_whole() {
+        min(splits[Int(field)].continuation_count(), 4)
+      } else {
+        4
+      }
+  } by {
+    need_is_count(cells, field, splits[Int(field)])
+  }
+
+  prove every i in 0..field_count { splits[i].value == value_of(cells[i]) }
+  prove splits[..5].sum(split => split.continuation_count())
+    == splits[0].continuation_count()
+      + splits[1].continuation_count()
+      + splits[2].continuation_count()
+      + splits[3].continuation_count()
+      + splits[4].continuation_count()
+  prove if splits[0].value.size <= 8 {
+    splits[0].is_whole() and splits[0].continuation_count() == 0
+  }
+
+  prove fits(splits) == can_be_sent(cells)
+  Layout.sharing(splits)
+}
+
+proof fn need_is_count(cells: [Text; field_count], field: Field, split: Split) {
+  require split.value == value_of(cells[Int(field)]), split.first_width == field.width
+  require split.needs_no_more()
+  claim need(cells, field) == if split.is_whole() { min(split.continuation_count(), 4) } else { 4 }
 }
 
 pub fn Layout.split(self, field: Field) -> read Split { @splits[Int(field)] }

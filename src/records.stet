@@ -70,7 +70,19 @@ fn customer_record(layout: Layout) -> List<u8> {
   }
 
   var record = blank_record('C')
-  for field in Field.all { put(edit record, field.column, layout.split(field).piece(0)) }
+  for i, field in Field.all {
+    invariant record.size == 180 and record[0] == 'C' and record[179] == '\n'
+    invariant every other: Field {
+      if Int(other) < i {
+        holds(record, other.column, other.width, layout.split(other).piece(0))
+      } else {
+        holds(record, other.column, other.width, [])
+      }
+    }
+
+    put(edit record, field.column, layout.split(field).piece(0))
+  }
+
   record
 }
 

@@ -59,7 +59,6 @@ pub fn Split.of(take value: Text, first_width: Size) -> Split {
     result.is_whole() and result.continuation_count() == 0
   }
 
-  // It stops short only where no number of continuations would get any further.
   claim every count: Size {
     reach(result.value, first_width, count) <= result.kept().size
   }
@@ -82,6 +81,11 @@ pub fn Split.of(take value: Text, first_width: Size) -> Split {
   }
 
   Split { value, first_width, ends }
+}
+
+// No number of continuations would get any further into the value.
+pub spec fn Split.needs_no_more(self) -> Bool {
+  every count: Size { reach(@value, @first_width, count) <= @ends[@ends.size - 1] }
 }
 
 pub fn Split.continuation_count(self) -> Size {
