@@ -14,6 +14,8 @@ pub type Layout { pub readonly splits: List<Split> }
     if field.is_required { @splits[Int(field)].is_whole() }
   }
 
+  // Each continuation repeats the id, so the id itself never continues.
+  claim @splits[0].continuation_count() == 0
   claim @splits.sum(split => split.continuation_count()) <= 3
 
   // A field goes short only when all the continuations are taken, and none by a less important one.

@@ -1,5 +1,8 @@
 // The new writer. legacy/custrec.h describes the records.
 import ./fields { Field }
+import ./file_format {
+  continuation_line, continuations_of, customer_line, records_of, records_up_to, trailer_line,
+}
 import ./layout { Layout }
 import ./legacy { TooManyRecords }
 
@@ -15,17 +18,23 @@ pub fn Writer.new() -> Writer { Writer { bytes: [] } }
 // Adds the customer's own record, and then its continuations, numbered from 1.
 pub fn Writer.add(edit self, layout: Layout) {
   claim @bytes.size == old @bytes.size + record_size * (1 + layout.continuation_count())
+  claim @bytes == old @bytes + records_of(layout)
 
   @bytes.extend(customer_record(layout))
   id = layout.split(:id).piece(0)
+  prove id == layout.splits[0].value
   var number = 0
   for i, field in Field.all {
     invariant number == layout.splits[..i].sum(done => done.continuation_count())
+    invariant @bytes == old @bytes + records_up_to(layout, i)
+    invariant @bytes.size == old @bytes.size + record_size * (1 + number)
 
     split = layout.splits[i]
     spec earlier = number
     for index in 1..split.ends.size {
       invariant number == earlier + index - 1
+      invariant @bytes
+        == old @bytes + records_up_to(layout, i) + continuations_of(layout, i, index - 1)
       invariant @bytes.size == old @bytes.size + record_size * (1 + number)
 
       number += 1
@@ -42,6 +51,7 @@ pub fn Writer.finish(take self) -> List<u8> {
     result.size == body.size + 180
       and result[..body.size] == body
       and is_trailer(result[body.size..], body.size / 180)
+      and result == body + trailer_line(body.size / 180)
   }
 
   var file = take @bytes
@@ -55,7 +65,7 @@ spec fn is_trailer(record: [u8], count: Int) -> Bool {
 
 fn trailer(count: Size) -> List<u8> {
   claim succeeds == (count <= 999_999_999)
-  claim if succeeds { is_trailer(result, count) }
+  claim if succeeds { is_trailer(result, count) and result == trailer_line(count) }
 
   if count > max_records { fail TooManyRecords {} }
   var record = blank_record('T')
@@ -68,6 +78,8 @@ fn customer_record(layout: Layout) -> List<u8> {
   claim every field: Field {
     holds(result, field.column, field.width, layout.split(field).piece(0))
   }
+
+  claim result == customer_line(layout.splits.map(split => split.value[..split.ends[0]]))
 
   var record = blank_record('C')
   for i, field in Field.all {
@@ -89,6 +101,7 @@ fn customer_record(layout: Layout) -> List<u8> {
 fn continuation_record(id: Str, number: Int, field: Field, offset: Size, piece: Str) -> List<u8> {
   require id.size <= 8, 1 <= number <= 3, offset <= 999, piece.size <= 40
   claim result.size == 180 and holds(result, 14, 40, piece)
+  claim result == continuation_line(id, number, Int(field) + 1, offset, piece)
 
   var record = blank_record('X')
   put(edit record, 1, id)
