@@ -71,4 +71,8 @@ pub spec fn records_up_to(layout: Layout, field_count: Int) -> [u8] {
   records_up_to(layout, field) + continuations_of(layout, field, layout.splits[field].ends.size - 1)
 }
 
-pub spec fn records_of(layout: Layout) -> [u8] { records_up_to(layout, 8) }
+pub spec fn records_of(layout: Layout) -> [u8] {
+  opaque
+
+  records_up_to(layout, 8)
+}

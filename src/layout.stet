@@ -127,6 +127,8 @@ spec fn need(cells: [Text; field_count], field: Field) -> Int {
 }
 
 pub spec fn can_be_sent(cells: [Text; field_count]) -> Bool {
+  opaque
+
   (every i in 0..5 { value_of(cells[i]).size > 0 })
     and value_of(cells[0]).size <= 8
     and need(cells, :name) + need(cells, :street) + need(cells, :city) + need(cells, :postcode) <= 3
