@@ -1,8 +1,8 @@
 // Runs the old writer on the same customers, and lines up what the two writers made of each.
 import ./customers { Customer }
 import ./exporting { Export }
-import ./fields { Field, cleaned }
-import ./layout { Hold, Layout }
+import ./fields { Field, cleaned, value_of }
+import ./layout { Hold, Layout, can_be_sent, every_value_fits }
 import ./legacy { Entry, Legacy }
 import ./records { record_size }
 
@@ -38,8 +38,36 @@ fn Cursor.next(edit self) -> Output {
   Output { records, entry }
 }
 
+spec fn needs_finding(customer: Customer) -> Bool {
+  opaque
+
+  not can_be_sent(customer.cells) or not every_value_fits(customer.cells)
+}
+
+// The finding names the customer, says whether they were held back, and has each overlong field.
+spec fn is_finding_for(finding: Finding, customer: Customer) -> Bool {
+  opaque
+
+  finding.line == customer.line
+    and finding.id == value_of(customer.cells[0])
+    and (finding.hold is none) == can_be_sent(customer.cells)
+    and every field: Field {
+      finding.overflows.any(overflow => overflow.field == field)
+        == (value_of(customer.cells[Int(field)]).size > field.width)
+    }
+}
+
+spec fn are_findings_for(findings: [Finding], customers: [Customer]) -> Bool {
+  expected = customers.filter(needs_finding)
+  findings.size == expected.size
+    and every i, finding in findings { is_finding_for(finding, expected[i]) }
+}
+
 pub fn compare(customers: [Customer], export: Export) -> Comparison {
   require export.outcomes.size == customers.size
+  proved require export.is_for(customers)
+  claim if succeeds { are_findings_for(result.findings, customers) }
+  claim before Legacy.write(rows) { rows == customers.map(customer => customer.cells) }
 
   written = Legacy.write(customers.map(customer => customer.cells))
   old_entries = Legacy.read(written.bytes)
@@ -48,6 +76,11 @@ pub fn compare(customers: [Customer], export: Export) -> Comparison {
   var new_file = Cursor { file: export.file, entries: export.entries }
   var findings = List<Finding>()
   for index, customer in customers {
+    invariant are_findings_for(findings, customers[..index])
+
+    prove customers[..index + 1].filter(needs_finding)
+      == customers[..index].filter(needs_finding)
+        + if needs_finding(customer) { [customer] } else { [] }
     hold: Hold? = if export.outcomes[index] is :held(reason) { reason } else { none }
     from_old = if skipped.has(index) { none } else { some(old_file.next()) }
     from_new = if hold is none { some(new_file.next()) } else { none }
@@ -58,8 +91,20 @@ pub fn compare(customers: [Customer], export: Export) -> Comparison {
 }
 
 fn finding_for(customer: Customer, hold: Hold?, from_old: Output?, from_new: Output?) -> Finding? {
+  proved require (hold is none) == can_be_sent(customer.cells)
+
+  // Any difference between the writers stops the run, if the customer needs no continuation.
+  claim fails == (every_value_fits(customer.cells) and from_old?.records != from_new?.records)
+  claim if succeeds { (result is not none) == needs_finding(customer) }
+  claim if succeeds and result is some(finding) { is_finding_for(finding, customer) }
+
   var overflows = List<Overflow>()
   for i, field in Field.all {
+    invariant every other: Field {
+      overflows.any(overflow => overflow.field == other)
+        == (Int(other) < i and value_of(customer.cells[Int(other)]).size > other.width)
+    }
+
     value = cleaned(customer.cells[i])
     if value.size <= field.width { continue }
     overflows.push(Overflow {

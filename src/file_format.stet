@@ -1,6 +1,7 @@
 // What the records have to be, byte for byte. Only claims use this. It's written from README.md,
 // and takes no column or width from the writer.
-import ./layout { Layout }
+import ./fields { value_of }
+import ./layout { Layout, every_value_fits }
 
 spec fn padded(text: [u8], width: Int) -> [u8] { text + repeated_byte(' ', width - text.size) }
 
@@ -75,4 +76,23 @@ pub spec fn records_of(layout: Layout) -> [u8] {
   opaque
 
   records_up_to(layout, 8)
+}
+
+// A customer who needs no continuation is just their values, padded, which is what the old writer
+// makes of them.
+pub proof fn fitting_customer_is_one_plain_record(cells: [Text; 8], layout: Layout) {
+  require layout.is_for(cells), every_value_fits(cells)
+  claim records_of(layout) == customer_line(cells.map(cell => value_of(cell)))
+
+  prove every i in 0..8 { layout.splits[i].value.size <= layout.splits[i].first_width } by {
+    cases i
+  }
+
+  prove every i in 0..8 {
+    layout.splits[i].ends[0] == layout.splits[i].value.size and layout.splits[i].ends.size == 1
+  }
+
+  prove layout.splits.map(split => split.value[..split.ends[0]])
+    == cells.map(cell => value_of(cell))
+  prove every n in 0..=8 { records_up_to(layout, n) == records_up_to(layout, 0) }
 }
