@@ -6,13 +6,46 @@ import system
 import ./comparison { Incompatible }
 import ./customers { CustomerList, MissingColumn }
 import ./exporting { Export, Misread }
-import ./legacy { Damaged, TooManyRecords }
+import ./layout { can_be_sent }
+import ./legacy { Damaged, Legacy, TooManyRecords }
 import ./report
 
-// Nothing is saved but a file that the old reader has read back, and that has been compared with
-// the old writer's.
+// Nothing is saved but the export of the customers who were read, once the old reader has read it
+// back and it has been compared with the old writer's file of those same customers.
 claim before io.save(_, bytes, _) {
-  any comparison.compare(_, export) returned _ { export.file == bytes }
+  any customers.parse(_) returned list {
+    any comparison.compare(compared, export) returned _ {
+      compared == list.customers
+        and export.is_for(list.customers)
+        and export.file == bytes
+        and Legacy.read(bytes) returned export.entries
+    }
+  }
+}
+
+// The customers are those in CUSTOMERS.
+claim before customers.parse(text) {
+  any cli.read<Options>(_, _, _, _, _) returned options {
+    any io.read_text(path, _) returned contents {
+      path == options.customers.path() and text == contents
+    }
+  }
+}
+
+// The file goes to OUT, and never over CUSTOMERS.
+claim before io.save(path, _, _) {
+  any cli.read<Options>(_, _, _, _, _) returned options {
+    path == options.out.path() and io.is_same_file(options.customers.path(), path) returned false
+  }
+}
+
+// The only report is that of the file that was saved.
+claim before io.write_stdout(printed) {
+  any report.text(export, differences, _) returned text {
+    printed == text.bytes
+      and comparison.compare(_, export) returned differences
+      and io.save(_, export.file, _) returned _
+  }
 }
 
 claim never uses files except [io.read_text, io.is_same_file, io.save]
@@ -77,6 +110,18 @@ fn prepare(list: CustomerList) -> (Export, Text) {
 }
 
 fn run(options: Options) -> Exit {
+  claim if succeeds { io.save returned _ and io.write_stdout returned _ }
+  claim if succeeds {
+    any customers.parse(_) returned list {
+      result
+        == if every customer in list.customers { can_be_sent(customer.cells) } {
+          Exit.all_sent
+        } else {
+          Exit.some_held_back
+        }
+    }
+  }
+
   list = read_customers(options.customers.path())
   is_input = io.is_same_file(options.customers.path(), options.out.path()) catch e {
     fail Failure { exit: :output_failed, message: "{e}" }
