@@ -1,6 +1,11 @@
 # Notes
 
 ## Open questions
+- **Who "needs no continuation"?** Here it's a customer whose every value fits its field, and not
+  everyone who ends up on one record. A note of one letter under 25 accents is too long for its field
+  and too wide for a continuation. The old writer cuts that character in half, so SPEC.md's first two
+  rules can't both hold. Rule 2 wins: the customer is sent on one record, with the note shortened
+  before that character, and the report says so. Should they be held back instead?
 - **What is the mailing house's real layout?** SPEC.md gives none. The fields, their widths and
   priority, and the limit of three continuations were chosen here, and README.md lists them.
 - **May an optional field be shortened?** SPEC.md protects only required fields. So a customer is
@@ -9,7 +14,8 @@
 - **Does the trailer count itself?** Here it counts the records before it, continuations included.
 
 ## Rules that always hold
-1. A customer who needs no continuation comes out byte for byte as the old writer had it.
+1. A customer who needs no continuation, meaning that every value fits its field once it's cleaned,
+   comes out byte for byte as the old writer had it.
 2. No character is split between records, or cut in half at the end of a value.
 3. No required field is shortened. The customer is held back instead.
 4. Nobody gets more than three continuations, and no field gets one that a more important field
@@ -19,8 +25,9 @@
 7. A file is saved only if the old reader gets back from it just what was meant to be sent.
 
 ## Other rules
-- Both writers turn ASCII control bytes, such as line breaks, into spaces, and drop the spaces around
-  a value. That doesn't count as shortening, and isn't reported.
+- Both writers clean values: they turn ASCII control bytes, such as line breaks, into spaces, and
+  drop the spaces around a value. That doesn't count as shortening, and isn't reported.
+- Other white space, such as a no-break space, is text. A value that has only that isn't blank.
 - The old writer skips a customer with a blank required field, so rule 1 holds for them too.
 - Values are cut at the last whole character that fits, and not between words.
 - An optional value is shortened at a character that's too wide for a continuation.

@@ -47,6 +47,12 @@ if the required fields need more than three, if one is blank or has a single cha
 bytes, or if the id is too long. A character is what a person sees as one, such as a letter with its
 accents, or a flag.
 
+A customer *needs no continuation* if every value fits its field, once control bytes have become
+spaces and the spaces around it are gone. Those customers come out byte for byte as the old writer
+had them. One other kind is sent on a single record, and may differ: a customer whose only overlong
+values are optional, and overflow at a character of over 40 bytes. Such a value stops before that
+character, where the old writer would cut into it, and is reported as shortened.
+
 ## How it's checked
 **Proved**
 - A value's pieces follow on with no gap or overlap, fit their columns, and never end among the bytes

@@ -181,6 +181,15 @@ pub fn Layout.of(cells: [Text; field_count]) -> Layout {
   Layout.sharing(splits)
 }
 
+// The only overlong value that a customer without continuations can have is an optional one that no
+// continuation would help, because its next character is too wide for one.
+pub proof fn overflow_is_continued_if_it_can_be(layout: Layout, field: Field) {
+  spec split = layout.splits[Int(field)]
+  claim if layout.continuation_count() == 0 and split.value.size > field.width {
+    not field.is_required and split.needs_no_more()
+  }
+}
+
 proof fn need_is_count(cells: [Text; field_count], field: Field, split: Split) {
   require split.value == value_of(cells[Int(field)]), split.first_width == field.width
   require split.needs_no_more()

@@ -45,6 +45,28 @@ test "if anyone is held back, the rest are saved and the exit code is 1" with sc
   })
 }
 
+// Rule 1 doesn't cover this customer, since matching the old writer would cut a character in half.
+test "a note of one letter under 25 accents is left out and reported, on one record"
+    with scenarios {
+  note = "e" + "\u{301}".repeat(25)
+  with_customers("note," + header + "{note}," + ann, () => {
+    ran = run_command("in out")
+    expect read_file("out") == record(ann_record) + record("T000000001")
+    expect ran.exit_code == 0
+      and ran.stdout.lines() == [
+        `line 2, id "1": sent`,
+        "  note (SHORTENED): \"{note}\"",
+        "    old: \"e{"\u{301}".repeat(14)}\u{fffd}\", cut in the middle of a character",
+        `    new: ""`,
+        "",
+        "Sent: 1, of whom 1 with an optional field shortened",
+        "Held back: 0",
+        "Customers on whom the writers differ: 1",
+        "Trailer's count: 1 (old writer: 1)",
+      ]
+  })
+}
+
 test "input that can't be read leaves the earlier file alone" with scenarios {
   with_customers(header + ann + "2,Bo\n", () => {
     expect_refusal("in out", 2, "a row has a different number of cells than the header, on line 3")
