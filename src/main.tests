@@ -2,7 +2,7 @@
 import server/scenarios {
   CommandResult, check_all_or_nothing, read_file, run_command, start_command, write_file,
 }
-import ./legacy { Legacy }
+import ./legacy { Damaged, Legacy, TooManyRecords }
 
 const header = "id,name,street,city,postcode\n"
 const ann = "1,Ann Lee,1 High St,Leeds,LS1 4AP\n"
@@ -108,6 +108,44 @@ test "nothing is saved if the old reader disagrees" with scenarios {
       4,
       "nothing was saved, because the old reader didn't get back what was written",
     )
+  })
+}
+
+test "nothing is saved if the old reader refuses the file" with scenarios {
+  with_customers(header + ann, () => {
+    Legacy.read.answer_next(Damaged { record_number: 1, fault: :bad_record })
+    expect_refusal(
+      "in out",
+      4,
+      "nothing was saved, because the old reader says that record 1 has the wrong length or kind",
+    )
+  })
+}
+
+test "nothing is saved if the old writer has a customer who fits differently" with scenarios {
+  with_customers(header + ann, () => {
+    Legacy.write.answer_next(Legacy.write([
+      ["1", "Ann Lea", "1 High St", "Leeds", "LS1 4AP", "", "", ""],
+    ]))
+    expect_refusal(
+      "in out",
+      4,
+      "nothing was saved, because the writers disagree on line 2, which needs no continuation",
+    )
+  })
+}
+
+test "nothing is saved if a trailer couldn't count the records" with scenarios {
+  with_customers(header + ann, () => {
+    Legacy.write.answer_next(TooManyRecords {})
+    expect_refusal("in out", 2, "there are more records than a trailer can count")
+  })
+}
+
+test "wrong arguments leave the earlier file alone" with scenarios {
+  with_customers(header + ann, () => {
+    expect run_command(each("in", "in out more")).exit_code == 2
+    expect read_file("out") == "earlier"
   })
 }
 
