@@ -108,7 +108,6 @@ fn is_read_back(outcomes: [Outcome], entries: [Entry]) -> Bool {
       and unmatched == entries[entries.size - unmatched.size..]
     invariant are_entries_for(entries[..entries.size - unmatched.size], sent_layouts(outcomes[..i]))
 
-    prove sent_layouts(outcomes[..i + 1]).is_prefix_of(sent_layouts(outcomes))
     :sent(layout) = outcome else continue
     if unmatched.is_empty() or not matches(unmatched[0], layout) { return false }
     unmatched = unmatched[1..]

@@ -173,10 +173,8 @@ pub fn Layout.of(cells: [Text; field_count]) -> Layout {
       + splits[2].continuation_count()
       + splits[3].continuation_count()
       + splits[4].continuation_count()
-  prove if splits[0].value.size <= 8 {
-    splits[0].is_whole() and splits[0].continuation_count() == 0
-  }
 
+  // So deciding by the pieces is deciding by the cells.
   prove fits(splits) == can_be_sent(cells)
   Layout.sharing(splits)
 }

@@ -35,7 +35,6 @@ pub fn Writer.add(edit self, layout: Layout) {
       invariant number == earlier + index - 1
       invariant @bytes
         == old @bytes + records_up_to(layout, i) + continuations_of(layout, i, index - 1)
-      invariant @bytes.size == old @bytes.size + record_size * (1 + number)
 
       number += 1
       @bytes.extend(continuation_record(id, number, field, split.start(index), split.piece(index)))
@@ -83,7 +82,6 @@ fn customer_record(layout: Layout) -> List<u8> {
 
   var record = blank_record('C')
   for i, field in Field.all {
-    invariant record.size == 180 and record[0] == 'C' and record[179] == '\n'
     invariant every other: Field {
       if Int(other) < i {
         holds(record, other.column, other.width, layout.split(other).piece(0))

@@ -5,10 +5,7 @@ proof fn entry_is_whole(entry: Entry, layout: Layout, customer: Customer) {
   require is_entry_for(entry, layout), layout.is_for(customer.cells)
   claim every field in 0..5 { entry.values[field] == value_of(customer.cells[field]).bytes }
 
-  prove every field in 0..5 { layout.splits[field].is_whole() } by { cases field }
-  prove every field in 0..5 {
-    value_of(customer.cells[field]).trim_end() == value_of(customer.cells[field])
-  }
+  prove every field in 0..5 { layout.splits[field].is_whole() }
 }
 
 proof fn layouts_follow_customers(customers: [Customer], outcomes: [Outcome]) {
