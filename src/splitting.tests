@@ -26,6 +26,11 @@ test "a character that would straddle the edge moves whole to the next piece" {
   expect Split.of("abcd{wide}", 5).pieces() == ["abcd", wide]
 }
 
+test "so does a syllable, a keycap or an emoji with a skin tone" {
+  wide = each("\u{1112}\u{1161}\u{11ab}", "क्षि", "1\u{fe0f}\u{20e3}", "👍\u{1f3fd}")
+  for width in 1..=wide.size { expect Split.of("a{wide}", width).pieces() == ["a", wide] }
+}
+
 test "pieces are as full as they can be, and hold only whole characters" (
   characters: List<Character>,
   first_width: u8,
