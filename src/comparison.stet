@@ -69,6 +69,13 @@ pub fn compare(customers: [Customer], export: Export) -> Comparison {
   claim if succeeds { are_findings_for(result.findings, customers) }
   claim before Legacy.write(rows) { rows == customers.map(customer => customer.cells) }
 
+  // The old writer is run, every customer is compared, and no difference is overlooked.
+  claim if succeeds {
+    Legacy.write returned _
+      and finding_for.calls.size == customers.size
+      and finding_for never failed
+  }
+
   written = Legacy.write(customers.map(customer => customer.cells))
   old_entries = Legacy.read(written.bytes)
   skipped = Set.of(written.skipped)
@@ -77,6 +84,7 @@ pub fn compare(customers: [Customer], export: Export) -> Comparison {
   var findings = List<Finding>()
   for index, customer in customers {
     invariant are_findings_for(findings, customers[..index])
+    invariant finding_for.calls.size == index and finding_for never failed
 
     prove customers[..index + 1].filter(needs_finding)
       == customers[..index].filter(needs_finding)
