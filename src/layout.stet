@@ -2,6 +2,8 @@
 import ./fields { Field, cleaned, field_count, value_of }
 import ./splitting { Split, reach }
 
+part proofs/layout
+
 pub const max_continuations = 3
 
 // A customer who can be sent, with a Split for each Field.
@@ -155,27 +157,9 @@ pub fn Layout.of(cells: [Text; field_count]) -> Layout {
   }
 
   splits = Field.all.map(field => Split.of(cleaned(cells[Int(field)]), field.width))
-  prove every field: Field {
-    need(cells, field)
-      == if splits[Int(field)].is_whole() {
-        min(splits[Int(field)].continuation_count(), 4)
-      } else {
-        4
-      }
-  } by {
-    need_is_count(cells, field, splits[Int(field)])
-  }
 
-  prove every i in 0..field_count { splits[i].value == value_of(cells[i]) }
-  prove splits[..5].sum(split => split.continuation_count())
-    == splits[0].continuation_count()
-      + splits[1].continuation_count()
-      + splits[2].continuation_count()
-      + splits[3].continuation_count()
-      + splits[4].continuation_count()
-
-  // So deciding by the pieces is deciding by the cells.
-  prove fits(splits) == can_be_sent(cells)
+  // Deciding by the pieces is deciding by the cells.
+  prove fits(splits) == can_be_sent(cells) by { pieces_decide_as_cells(cells, splits) }
   Layout.sharing(splits)
 }
 
@@ -186,12 +170,6 @@ pub proof fn overflow_is_continued_if_it_can_be(layout: Layout, field: Field) {
   claim if layout.continuation_count() == 0 and split.value.size > field.width {
     not field.is_required and split.needs_no_more()
   }
-}
-
-proof fn need_is_count(cells: [Text; field_count], field: Field, split: Split) {
-  require split.value == value_of(cells[Int(field)]), split.first_width == field.width
-  require split.needs_no_more()
-  claim need(cells, field) == if split.is_whole() { min(split.continuation_count(), 4) } else { 4 }
 }
 
 pub fn Layout.split(self, field: Field) -> read Split { @splits[Int(field)] }

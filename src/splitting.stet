@@ -59,9 +59,7 @@ pub fn Split.of(take value: Text, first_width: Size) -> Split {
     result.is_whole() and result.continuation_count() == 0
   }
 
-  claim every count: Size {
-    reach(result.value, first_width, count) <= result.kept().size
-  }
+  claim result.needs_no_more()
 
   var end = piece_end(value, 0, first_width)
   var ends: List<Size> = [end]
