@@ -2,10 +2,10 @@
 
 ## Open questions
 - **Who "needs no continuation"?** Here it's a customer whose every value fits its field, and not
-  everyone who ends up on one record. A note of one letter under 25 accents is too long for its field
-  and too wide for a continuation. The old writer cuts that character in half, so SPEC.md's first two
-  rules can't both hold. Rule 2 wins: the customer is sent on one record, with the note shortened
-  before that character, and the report says so. Should they be held back instead?
+  everyone who ends up on one record. A note of one letter under 25 accents is too long for its
+  field and too wide for a continuation. The old writer cuts that character in half, so SPEC.md's
+  first two rules can't both hold. Rule 2 wins: the customer is sent on one record, with the note
+  shortened before that character, and the report says so. Should they be held back instead?
 - **What is the mailing house's real layout?** SPEC.md gives none. The fields, their widths and
   priority, and the limit of three continuations were chosen here, and README.md lists them.
 - **May an optional field be shortened?** SPEC.md protects only required fields. So a customer is

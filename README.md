@@ -54,25 +54,46 @@ values are optional, and overflow at a character of over 40 bytes. Such a value 
 character, where the old writer would cut into it, and is reported as shortened.
 
 ## How it's checked
-**Proved**
-- A value's pieces follow on with no gap or overlap, fit their columns, and never end among the bytes
-  of a code point.
-- A customer who is to be sent has every required field whole in its pieces, and at most three
-  continuations.
-- Given the pieces, a customer is held back only for the reasons above, and a field loses a piece
-  only if it and more important fields have taken all three continuations.
-- A customer with every required field and nothing too long is never held back, shortened or
-  continued.
-- The trailer's count is the number of 180-byte records before it.
-- The only file that's saved is one that has been read back, and compared with the old writer's.
+**Proved,** from the customers' cells to the bytes that are saved
+- Cleaning a cell turns control bytes into spaces and trims it, and loses no other byte.
+- A value's pieces follow on with no gap or overlap, fit their columns, and never end among the
+  bytes of a code point. Each is as full as it can be without passing the start of a character, as
+  Stet's Unicode library finds it. In printable ASCII, that uses every byte.
+- A customer is held back just when a required field is blank, the id is too long, or the required
+  fields can't be cut that way into three continuations. Everyone else is sent, in order, with every
+  required field whole.
+- Nobody gets more than three continuations. An optional field is shortened only if no continuation
+  would get further, or it and more important fields have taken all three.
+- The file is exactly those customers' records, as in the table above, with each continuation's id,
+  number, field and offset. Its trailer's count is the number of records before it.
+- A customer who needs no continuation, and has every required field, is one record of their values
+  padded with spaces.
+- The report is made from a list of just those customers who were held back or have an overlong
+  value.
+- The only file that's saved is the export of all the customers that were parsed from CUSTOMERS. It
+  goes to OUT, after the two checks below have run on that file and those customers.
+- A run succeeds only once the file is saved and its report printed, and it counts as "all sent"
+  just when nobody was held back.
+
+**Where the proofs stop**
+- They start after the CSV is parsed, and say nothing about the C module or the report's words.
+- The Unicode library decides where characters start. If it's right, it's proved that no character
+  is split and that no other way of cutting takes fewer pieces. That it's right is only tested.
+- They're about runs that don't panic or run out of memory, and don't show that the checks below
+  pass.
 
 **Checked on every run,** before anything is saved
 - The old reader finds just the customers who were sent, in order, with the values that were meant,
-  and agrees with the trailer. This is what shows that each piece reached the right record.
-- Each customer who needs no continuation is byte for byte as the old writer has it.
+  and agrees with the trailer. It's proved that this check passes nothing else, and so that the
+  reader got each required field whole.
+- Each customer who needs no continuation is byte for byte as the old writer has it. It's proved
+  that any difference in the records compared stops the run. Finding each customer's records in the
+  two files is only tested.
 
 **Only tested**
-- Accents, flags and joined emoji stay in one piece, and a value takes as few pieces as it can. Whole
-  files are compared with a slow model's.
-- The C module, those two checks, reading the CSV, trimming values, the report and the exit codes.
+- Whole files and reports are compared with a slow model's, on generated CSVs with blank fields, ids
+  of all lengths, control bytes, spaces around values and characters too wide for a continuation.
+  That's what shows that the printed report names everyone who was held back or shortened.
+- Accents, flags, joined emoji and Korean and Indic syllables stay in one piece.
+- The C module, reading the CSV, the reason that's given for a hold, and the exit codes.
 - A crash or a failing disk leaves the earlier file or the whole new one.
