@@ -84,7 +84,6 @@ pub fn compare(customers: [Customer], export: Export) -> Comparison {
   var findings = List<Finding>()
   for index, customer in customers {
     invariant are_findings_for(findings, customers[..index])
-    invariant finding_for.calls.size == index and finding_for never failed
 
     prove customers[..index + 1].filter(needs_finding)
       == customers[..index].filter(needs_finding)

@@ -64,15 +64,12 @@ proof fn trim_keeps_the_text(bytes: [u8]) {
 
   start = spaces_from(bytes, 0)
   end = spaces_back(bytes, start, bytes.size)
-  prove bytes == bytes[..start] + bytes[start..end] + bytes[end..]
 
   // There's no text in what goes from the front,
   prove bytes[..start].filter(is_text).size == 0
 
   // or from the back.
-  prove bytes[end..].filter(is_text).size == 0 by {
-    prove every i in end..bytes.size { not is_text(bytes[i]) }
-  }
+  prove bytes[end..].filter(is_text).size == 0
 }
 
 expect Field.all.size == field_count

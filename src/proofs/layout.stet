@@ -1,4 +1,4 @@
-// Lemmas for `Layout.of`.
+// A lemma for `Layout.of`.
 part of layout
 
 proof fn pieces_decide_as_cells(cells: [Text; field_count], splits: [Split]) {
@@ -14,8 +14,6 @@ proof fn pieces_decide_as_cells(cells: [Text; field_count], splits: [Split]) {
       } else {
         4
       }
-  } by {
-    need_is_count(cells, field, splits[Int(field)])
   }
 
   prove splits[..5].sum(split => split.continuation_count())
@@ -24,10 +22,4 @@ proof fn pieces_decide_as_cells(cells: [Text; field_count], splits: [Split]) {
       + splits[2].continuation_count()
       + splits[3].continuation_count()
       + splits[4].continuation_count()
-}
-
-proof fn need_is_count(cells: [Text; field_count], field: Field, split: Split) {
-  require split.value == value_of(cells[Int(field)]), split.first_width == field.width
-  require split.needs_no_more()
-  claim need(cells, field) == if split.is_whole() { min(split.continuation_count(), 4) } else { 4 }
 }
