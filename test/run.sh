@@ -20,3 +20,8 @@ code=0
 "$PROGRAM" fitting.csv link 2> error || code=$?
 test "$code" = 2
 grep -q 'would overwrite' error
+
+# The report mustn't follow the trailer down a pipe to the mailing house.
+{ "$PROGRAM" "$examples/customers.csv" /dev/stdout 2> error || echo $? > code; } | cat > piped
+test "$(cat code)" = 2
+test ! -s piped
