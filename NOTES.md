@@ -36,4 +36,6 @@
   names them.
 - One malformed row, or any text that isn't UTF-8, refuses the whole CSV.
 - OUT is replaced, even if everyone is held back, but never if it's the CSV itself.
+- OUT is refused if it's the file or pipe that the report goes to. A terminal or /dev/null may take
+  both.
 - A file of more than 999,999,999 records is refused, since its trailer couldn't count them.

@@ -32,10 +32,12 @@ claim before customers.parse(text) {
   }
 }
 
-// The file goes to OUT, and never over CUSTOMERS.
+// The file goes to OUT, and never over CUSTOMERS or where the report goes.
 claim before io.save(path, _, _) {
   any cli.read<Options>(_, _, _, _, _) returned options {
-    path == options.out.path() and io.is_same_file(options.customers.path(), path) returned false
+    path == options.out.path()
+      and io.is_same_file(options.customers.path(), path) returned false
+      and is_where_report_goes(path) returned false
   }
 }
 
@@ -48,7 +50,7 @@ claim before io.write_stdout(printed) {
   }
 }
 
-claim never uses files except [io.read_text, io.is_same_file, io.save]
+claim never uses files except [io.read_text, io.is_same_file, io.stat, io.save]
 
 // Writes customers as fixed-width records for the mailing house, and reports who was held back and
 // where the old writer would have differed.
@@ -80,6 +82,21 @@ fn read_customers(path: Path) -> CustomerList {
       MissingColumn(problem) => Failure { exit: :bad_input, message: "{problem}" }
     }
   }
+}
+
+// Saving there would mix the report into the file, or replace the file that's collecting it. A
+// terminal or /dev/null keeps neither, so it may take both.
+fn is_where_report_goes(path: Path) -> Bool {
+  stdout = io.stat("/dev/stdout") else return false
+  stdout.kind != :char_device and io.is_same_file(path, "/dev/stdout")
+}
+
+// Says what else OUT is being used for, if anything.
+fn clash_with_out(options: Options) -> LogLine? {
+  out = options.out.path()
+  if io.is_same_file(options.customers.path(), out) { return "OUT would overwrite CUSTOMERS" }
+  if is_where_report_goes(out) { return "OUT can't be standard output, where the report goes" }
+  none
 }
 
 fn check_failure(problem: LogLine) -> Failure {
@@ -123,13 +140,8 @@ fn run(options: Options) -> Exit {
   }
 
   list = read_customers(options.customers.path())
-  is_input = io.is_same_file(options.customers.path(), options.out.path()) catch e {
-    fail Failure { exit: :output_failed, message: "{e}" }
-  }
-
-  if is_input {
-    fail Failure { exit: :bad_input, message: "OUT would overwrite CUSTOMERS" }
-  }
+  clash = clash_with_out(options) catch e { fail Failure { exit: :output_failed, message: "{e}" } }
+  if clash is some(message) { fail Failure { exit: :bad_input, message } }
 
   (export, report_text) = prepare(list)
   io.save(options.out.path(), export.file) catch e {
