@@ -16,6 +16,12 @@ test "columns that aren't fields are listed, so that a misspelled one is noticed
   expect parse("{header},compnay\n").ignored_columns == ["compnay"]
 }
 
+test "two columns that aren't fields may have the same name" {
+  list = parse("{header},Phone,Phone\n1,Ann,1 High St,Leeds,LS1,0113 496 0000,07700 900000\n")
+  expect list.customers == parse("{header}\n1,Ann,1 High St,Leeds,LS1\n").customers
+  expect list.ignored_columns == ["phone", "phone"]
+}
+
 test "a header without a required column is refused" {
   expect parse("id,name,street,postcode\n") fails MissingColumn { field: :city }
   expect parse("") fails MissingColumn { field: :id }
