@@ -62,3 +62,44 @@ test "a stray quote or line ending can't swallow the customers after it" {
 
   expect parse("{header},note\r1,A,B,C,D,E\r") fails csv.ParseError { kind: :bare_cr, .. }
 }
+
+// A column that isn't a field. There are few titles, so that they often repeat.
+data Extra { position: u8, title: Title, cell: Text }
+
+table Title | typed: Str | reported: Str {
+  phone     | "phone"    | "phone"
+  capitals  | " PHONE "  | "phone"
+  near_miss | "street 2" | "street 2"
+  empty     | ""         | ""
+  space     | " "        | ""
+}
+
+test "other columns are reported and change no customer, whatever they're called and wherever" (
+  cells: [Text; 8],
+  extras: List<Extra>,
+) {
+  var titles = Field.all.map(field => Text(field.name)), row = cells[..].map(cell => cell)
+  var reported: List<Text?> = List.filled(8, none)
+  for extra in extras {
+    at = Int(extra.position) % (titles.size + 1)
+    titles.insert(at, extra.title.typed)
+    row.insert(at, extra.cell)
+    reported.insert(at, Text(extra.title.reported))
+  }
+
+  list = parse(csv_row(titles, 0) + csv_row(row, 0))
+  expect list.customers == [Customer { line: 2, cells }]
+  expect list.ignored_columns == reported.filter_map(name => name)
+}
+
+test "a field with two columns is refused, since either might be the one that's meant" {
+  name = each(Field.all).name
+  titles = Field.all.map(field => Text(field.name)) + [each(Text(name), " {name.upper_ascii()}")]
+  text = csv_row(titles, each(0, 8))
+  expect parse(text) fails csv.ParseError { line: 1, kind: :duplicate_column }
+}
+
+test "a row with a cell too few or too many is refused, even if that cell would be ignored" {
+  row = each("1,A,B,C,D", "1,A,B,C,D,E,", "1,A,B,C,D,E,F", "1,\"A\nA\",B,C,D,E,F")
+  expect parse("{header},phone\n{row}\n") fails csv.ParseError { line: 2, kind: :wrong_cell_count }
+}
