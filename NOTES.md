@@ -32,8 +32,8 @@
 - Values are cut at the last whole character that fits, and not between words.
 - An optional value is shortened at a character that's too wide for a continuation.
 - Customers keep their order. Repeated ids are written, as they were by the old writer.
-- Column names ignore case and the spaces around them. Other columns are ignored, and the report
-  names them.
+- Column names ignore case and the spaces around them. Other columns are ignored, even if their
+  names repeat, and the report names them. A field with two columns refuses the CSV.
 - One malformed row, or any text that isn't UTF-8, refuses the whole CSV.
 - OUT is replaced, even if everyone is held back, but never if it's the CSV itself.
 - OUT is refused if it's the file or pipe that the report goes to. A terminal or /dev/null may take
