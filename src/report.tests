@@ -35,6 +35,12 @@ test "each long value is shown with what each writer kept of it" {
   ]
 }
 
+// Unicode's compatibility forms turn the ´ of O´Brien into a space and an accent.
+test "the old writer is said to cut a character if it parts an accent from the space under it" {
+  report = report_for([[(:name, "{xs(28)}O \u{301}Brien")]])
+  expect report.lines()[2] == "    old: \"{xs(28)}O\", cut in the middle of a character"
+}
+
 test "a shortened value is reported even if both writers cut it alike" {
   report = report_for([[(:note, xs(30) + "e" + "\u{301}".repeat(20))]])
   expect report.contains("note (SHORTENED)") and report.contains("the writers differ: 0\n")
