@@ -41,6 +41,34 @@ test "the old writer is said to cut a character if it parts an accent from the s
   expect report.lines()[2] == "    old: \"{xs(28)}O\", cut in the middle of a character"
 }
 
+// Each of these is one character to a person, whatever stands beside it.
+table Character  | text: Str {
+  letter         | "a"
+  space          | " "
+  three_bytes    | "語"
+  accented       | "e\u{301}"
+  flag           | "🇳🇴"
+  accented_space | " \u{301}"
+  prefixed_space | "\u{600} "
+}
+
+test "it's said to cut a character just when the field's edge is inside one" (
+  field: Field,
+  characters: List<Character>,
+) {
+  // The characters start at each of the field's last few bytes in turn.
+  for lead in field.width - 7..=field.width {
+    var value = xs(lead), is_edge_inside = false
+    for character in characters.first_items(8) {
+      if value.size < field.width < value.size + character.text.size { is_edge_inside = true }
+      value.add(character.text)
+    }
+
+    report = report_for([[(field, value + xs(8))]])
+    expect report.contains("cut in the middle of a character") == is_edge_inside
+  }
+}
+
 test "a shortened value is reported even if both writers cut it alike" {
   report = report_for([[(:note, xs(30) + "e" + "\u{301}".repeat(20))]])
   expect report.contains("note (SHORTENED)") and report.contains("the writers differ: 0\n")
