@@ -55,7 +55,9 @@ fn describe_overflow(overflow: Overflow) -> Text {
   label = if is_shortened(overflow) { " (SHORTENED)" } else { "" }
   var lines = "  {overflow.field.name}{label}: {quoted(overflow.value)}\n"
   if overflow.from_old is some(kept) {
-    is_split = unicode.grapheme_start(overflow.value, kept.size) != kept.size
+    // The cut is at the field's edge. `kept` may stop before that, as the reader drops spaces.
+    cut = overflow.field.width
+    is_split = unicode.grapheme_start(overflow.value, cut) != cut
     warning = if is_split { ", cut in the middle of a character" } else { "" }
     lines.add("    old: {quoted(kept)}{warning}\n")
   }
