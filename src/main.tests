@@ -45,6 +45,14 @@ test "if anyone is held back, the rest are saved and the exit code is 1" with sc
   })
 }
 
+test "a misspelled column is left out of the file, and named in the report" with scenarios {
+  with_customers("compnay," + header + "Acme," + ann, () => {
+    ran = run_command("in out")
+    expect ran.exit_code == 0 and ran.stdout.lines()[0] == `Ignored column: "compnay"`
+    expect read_file("out") == record(ann_record) + record("T000000001")
+  })
+}
+
 // Rule 1 doesn't cover this customer, since matching the old writer would cut a character in half.
 test "a note of one letter under 25 accents is left out and reported, on one record"
     with scenarios {

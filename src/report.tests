@@ -97,3 +97,9 @@ test "a customer who is held back has the reason, and what the old writer did" {
 test "a value can't control the terminal" {
   expect not report_for([[(:name, "\u{9b}2J\u{1b}[2J" + xs(30))]]).replace("\n", "").has_controls()
 }
+
+test "nor can an id or a column's name" {
+  report = report_for([[(:id, "\u{9b}2J"), (:city, "")]], ["\u{1b}[2J"])
+  expect report.lines()[0].starts_with("line 2, id \"\u{fffd}2J\": HELD BACK")
+  expect report.lines().has("Ignored column: \"\u{fffd}[2J\"")
+}
