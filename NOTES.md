@@ -1,16 +1,31 @@
 # Notes
 
 ## Open questions
+- **Should a line break inside a cell be reported, or refused?** Two stray quotes, such as a ditto
+  mark (`"`) for the city on two rows, make valid CSV in which everything between them is one cell.
+  The later customers are then part of the first one's value, and are neither sent nor held back.
+  The run can exit with 0, and the report shows the value only if it's too long for its field.
+  Refusing line breaks would stop that, but would also refuse an address that's typed on two lines.
+- **Should a CSV that looks cut short or joined up be refused?** One that ends partway through its
+  last cell is taken as it is, since CSV needs no final line break, so `LS1 4AP` may go out as `LS`.
+  If two lists are joined, the second header is sent as a customer whose name is "name". A list with
+  only a header replaces OUT with a file of no customers. All three can exit with 0.
+- **Is a value blank if nothing in it can be seen?** A name that's only a no-break or zero-width
+  space is sent, and so are Unicode's own line breaks (U+0085, U+2028), which some programs would
+  take for the end of a record. The old writer does the same, so changing either needs an exception
+  to rule 1.
 - **Who "needs no continuation"?** Here it's a customer whose every value fits its field, and not
   everyone who ends up on one record. A note of one letter under 25 accents is too long for its
   field and too wide for a continuation. The old writer cuts that character in half, so SPEC.md's
   first two rules can't both hold. Rule 2 wins: the customer is sent on one record, with the note
-  shortened before that character, and the report says so. Should they be held back instead?
+  shortened before that character, and the report says so. Should they be held back instead? If such
+  a character follows a space, a continuation can be spent on just that space, while a less
+  important field is shortened for want of one.
 - **What is the mailing house's real layout?** SPEC.md gives none. The fields, their widths and
   priority, and the limit of three continuations were chosen here, and README.md lists them.
 - **May an optional field be shortened?** SPEC.md protects only required fields. So a customer is
   sent with an optional field shortened, and the report says so. That includes `street2`, which may
-  have a flat's number.
+  have a flat's number. The exit code is still 0.
 - **Does the trailer count itself?** Here it counts the records before it, continuations included.
 
 ## Rules that always hold
@@ -30,6 +45,7 @@
 - Other white space, such as a no-break space, is text. A value that has only that isn't blank.
 - The old writer skips a customer with a blank required field, so rule 1 holds for them too.
 - Values are cut at the last whole character that fits, and not between words.
+- Spaces inside a value are kept and take up room, so a continuation may have nothing else.
 - An optional value is shortened at a character that's too wide for a continuation.
 - Customers keep their order. Repeated ids are written, as they were by the old writer.
 - Column names ignore case and the spaces around them. Other columns are ignored, even if their

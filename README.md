@@ -76,7 +76,8 @@ character, where the old writer would cut into it, and is reported as shortened.
   just when nobody was held back.
 
 **Where the proofs stop**
-- They start after the CSV is parsed, and say nothing about the C module or the report's words.
+- They start after the CSV is parsed, and say nothing about the C module or the report's words. So
+  they can't tell if a pair of stray quotes has made several rows into one (see NOTES.md).
 - The Unicode library decides where characters start. If it's right, it's proved that no character
   is split and that no other way of cutting takes fewer pieces. That it's right is only tested.
 - They're about runs that don't panic or run out of memory, and don't show that the checks below
@@ -96,4 +97,5 @@ character, where the old writer would cut into it, and is reported as shortened.
   That's what shows that the printed report names everyone who was held back or shortened.
 - Accents, flags, joined emoji and Korean and Indic syllables stay in one piece.
 - The C module, reading the CSV, the reason that's given for a hold, and the exit codes.
+- OUT is refused if it's the file or pipe that the report goes to, so neither spoils the other.
 - A crash or a failing disk leaves the earlier file or the whole new one.

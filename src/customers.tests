@@ -54,7 +54,7 @@ test "a spreadsheet's byte-order mark isn't part of the first column's name" {
   expect parse("\u{feff}{header}\n1,Ann,1 High St,Leeds,LS1").customers[0].cells[0] == "1"
 }
 
-test "a stray quote or line ending can't swallow the customers after it" {
+test "an unclosed quote or a stray CR can't swallow the customers after it" {
   expect parse("{header}\n1,A,B,C,\"D\n2,A,B,C,D\n") fails csv.ParseError {
     kind: :unclosed_quote,
     ..,
