@@ -86,6 +86,48 @@ test "input that can't be read leaves the earlier file alone" with scenarios {
   })
 }
 
+fn stray_quote(line: Int) -> Text {
+  "the row that begins on line {line} seems to have swallowed the next (look for a stray quote)"
+}
+
+test "ditto marks that make two customers into one refuse the list" with scenarios {
+  ditto_cities = header + ann + "2,Bo,2 Hi St,\",LS1\n3,Cy,3 Hi St,\",LS2\n"
+  ditto_phones = """
+    id,name,street,city,postcode,phone
+    1,Ann Lee,"Flat 2
+    1 High St",Leeds,LS1 4AP,0113 496 0000
+    2,Bo Day,2 High St,Leeds,LS1 4AP,"
+    3,Cy Fox,3 High St,Leeds,LS1 4AP,"
+
+    """
+  with_customers(ditto_cities, () => {
+    expect_refusal("in out", 2, stray_quote(3))
+    write_file("in", ditto_phones)
+    expect_refusal("in out", 2, stray_quote(4))
+  })
+}
+
+test "an address on two lines, many commas on one, or a few columns' names are all accepted"
+    with scenarios {
+  rows = """
+    1,"Lee, Ann","Flat 2, The Mews,
+    1 High St",Leeds,LS1 4AP
+    2,"Day, Bo","Flat 3, Mews, 2, High St",Leeds,LS1 4AP
+    3,Name,Street,City,LS1 4AP
+
+    """
+  with_customers(header + rows, () => {
+    stdout = """
+      Sent: 3, of whom 0 with an optional field shortened
+      Held back: 0
+      Customers on whom the writers differ: 0
+      Trailer's count: 3 (old writer: 3)
+
+      """
+    expect run_command("in out") == CommandResult { stdout }
+  })
+}
+
 test "the customers are never overwritten" with scenarios {
   with_customers(header + ann, () => {
     expect_refusal("in ./in", 2, "OUT would overwrite CUSTOMERS")
