@@ -103,3 +103,66 @@ test "a row with a cell too few or too many is refused, even if that cell would 
   row = each("1,A,B,C,D", "1,A,B,C,D,E,", "1,A,B,C,D,E,F", "1,\"A\nA\",B,C,D,E,F")
   expect parse("{header},phone\n{row}\n") fails csv.ParseError { line: 2, kind: :wrong_cell_count }
 }
+
+type Place = Int where 0 <= it < 8
+
+// A quote that's typed by mistake, on any line of a list, even the header's.
+data Slip { line: Place, column: Place, kind: SlipKind }
+
+type SlipKind = ditto_mark | before_text | after_text
+
+// Types a list with one customer on each line, and the same number of commas on all of them.
+fn expect_nobody_lost(customer_count: Int, column_count: Int, slips: [Slip], line_break: Str) {
+  titles = "{header},phone,fax,email".split(',').map(title => Text(title))
+  var lines = List.filled_by(1 + customer_count, i => if i == 0 {
+    copy titles[..column_count]
+  } else {
+    List.filled(column_count, Text("x"))
+  })
+
+  for slip in slips {
+    edit cell = lines[slip.line % (1 + customer_count)][slip.column % column_count]
+    cell = match slip.kind {
+      :ditto_mark => "\""
+      :before_text => "\"{cell}"
+      :after_text => "{cell}\""
+    }
+  }
+
+  // Refusing the list loses nobody, since nothing is saved.
+  list = parse(lines.map(cells => cells.join(",")).join(line_break)) catch _ {
+    expect not slips.is_empty()
+    return
+  }
+
+  expect list.customers.size == customer_count
+  for i, customer in list.customers { expect customer.line == i + 2 }
+}
+
+test "no two stray quotes make a customer vanish" {
+  customer_count = each(1..=3)
+  column_count = each(5..=8)
+  var slips = List<Slip>()
+  for line in 0..=customer_count {
+    for column in 0..column_count {
+      for kind in SlipKind.all { slips.push(Slip { line, column, kind }) }
+    }
+  }
+
+  for i, first in slips {
+    for second in slips[i..] {
+      expect_nobody_lost(customer_count, column_count, [first, second], "\n")
+    }
+  }
+}
+
+// Most runs of quotes aren't valid CSV, so every run from the front is tried.
+test "nor do more of them, with either line break" (customer_count: Place, slips: List<Slip>) {
+  for column_count in 5..=8 {
+    for count in 0..=min(slips.size, 8) {
+      for line_break in ["\n", "\r\n"] {
+        expect_nobody_lost(customer_count, column_count, slips[..count], line_break)
+      }
+    }
+  }
+}
