@@ -1,11 +1,11 @@
 # Notes
 
 ## Open questions
-- **Should a line break inside a cell be reported, or refused?** Two stray quotes, such as a ditto
-  mark (`"`) for the city on two rows, make valid CSV in which everything between them is one cell.
-  The later customers are then part of the first one's value, and are neither sent nor held back.
-  The run can exit with 0, and the report shows the value only if it's too long for its field.
-  Refusing line breaks would stop that, but would also refuse an address that's typed on two lines.
+- **Is the extra check of the header wanted?** Counting the commas in a row's cells isn't enough for
+  rule 8. The header `id,name,street,city,postcode,"` over the line `",Ann,1 High St,Leeds,LS1,x` is
+  one row of 11 columns with no comma in any cell, and Ann would vanish. So a header on several lines
+  is also refused if every line of the list has the same number of commas. An honest header that's
+  broken exactly in the middle, with no customers under it, is refused too.
 - **Should a CSV that looks cut short or joined up be refused?** One that ends partway through its
   last cell is taken as it is, since CSV needs no final line break, so `LS1 4AP` may go out as `LS`.
   If two lists are joined, the second header is sent as a customer whose name is "name". A list with
@@ -38,6 +38,8 @@
 5. The trailer's count equals the records actually written.
 6. Every customer is either in the file or reported as held back, and nobody who fits is held back.
 7. A file is saved only if the old reader gets back from it just what was meant to be sent.
+8. If every line of the list is one customer with the right number of commas, stray quotes never
+   make a customer vanish from a saved file unreported.
 
 ## Other rules
 - Both writers clean values: they turn ASCII control bytes, such as line breaks, into spaces, and
@@ -51,6 +53,9 @@
 - Column names ignore case and the spaces around them. Other columns are ignored, even if their
   names repeat, and the report names them. A field with two columns refuses the CSV.
 - One malformed row, or any text that isn't UTF-8, refuses the whole CSV.
+- Of several bad rows, the first is named. One that seems to have swallowed another is named by the
+  line where it begins, with a stray quote as the likely cause, even if its length is wrong too.
+- A line ends with LF or CR LF. A lone CR in a quoted cell doesn't make its row run over two lines.
 - OUT is replaced, even if everyone is held back, but never if it's the CSV itself.
 - OUT is refused if it's the file or pipe that the report goes to. A terminal or /dev/null may take
   both.

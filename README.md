@@ -33,6 +33,13 @@ priority, with widths in bytes, the fields are:
 - **Required:** id (8), name (30), street (30), city (20), postcode (10)
 - **Optional:** street2 (20), company (30), note (30)
 
+A quoted cell may have line breaks, as in an address that's typed on two lines. But two stray quotes,
+such as ditto marks, make the lines between them into one row. So a row refuses the CSV if it runs
+over more than one line and its cells, ignored columns included, hold between them at least as many
+commas as the header has columns less one. An honest row like that is refused too, until its line
+breaks are taken out. The same goes for the header, which is also refused if it runs over more than
+one line and every line of the list has the same number of commas.
+
 Each record is 179 bytes, padded with spaces, and a line feed.
 
 | Record | Contents |
@@ -76,8 +83,7 @@ character, where the old writer would cut into it, and is reported as shortened.
   just when nobody was held back.
 
 **Where the proofs stop**
-- They start after the CSV is parsed, and say nothing about the C module or the report's words. So
-  they can't tell if a pair of stray quotes has made several rows into one (see NOTES.md).
+- They start after the CSV is parsed, and say nothing about the C module or the report's words.
 - The Unicode library decides where characters start. If it's right, it's proved that no character
   is split and that no other way of cutting takes fewer pieces. That it's right is only tested.
 - They're about runs that don't panic or run out of memory, and don't show that the checks below
@@ -95,6 +101,8 @@ character, where the old writer would cut into it, and is reported as shortened.
 - Whole files and reports are compared with a slow model's, on generated CSVs with blank fields, ids
   of all lengths, control bytes, spaces around values and characters too wide for a continuation.
   That's what shows that the printed report names everyone who was held back or shortened.
+- If every line is one customer with the right number of commas, stray quotes make nobody vanish.
+  That's tried with every pair of them in small lists, and with generated runs of more.
 - Accents, flags, joined emoji and Korean and Indic syllables stay in one piece.
 - The C module, reading the CSV, the reason that's given for a hold, and the exit codes.
 - OUT is refused if it's the file or pipe that the report goes to, so neither spoils the other.

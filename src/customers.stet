@@ -2,6 +2,8 @@
 import csv
 import ./fields { Field, field_count }
 
+const byte_order_mark = "\u{feff}"
+
 // There's a cell for each Field, in order, just as the office typed it.
 pub data Customer { line: Size, cells: [Text; field_count] }
 
@@ -13,10 +15,38 @@ MissingColumn is Shown {
   fn text(self) -> LogLine { "the header has no column named {@field.name}" }
 }
 
+// The line is the one on which the row begins.
+pub data StrayQuote { line: Size }
+
+StrayQuote is Shown {
+  fn text(self) -> LogLine {
+    "the row that begins on line {@line} seems to have swallowed the next (look for a stray quote)"
+  }
+}
+
+fn spans_lines(row: [Text]) -> Bool { row.any(cell => cell.has('\n')) }
+
+// Two stray quotes are valid CSV that makes several lines into one row. Unlike an address that's
+// typed on two lines, its cells then hold a whole line's commas.
+fn has_swallowed_a_line(row: [Text], column_count: Size) -> Bool {
+  spans_lines(row) and row.sum(cell => cell.count(",")) >= column_count - 1
+}
+
+// A header can also swallow a line by gaining columns, which leaves too few commas in its cells.
+// What gives that away is that every line of the list, its own included, has as many as the rest.
+fn has_header_swallowed_a_line(header: [Text], text: Str) -> Bool {
+  if not spans_lines(header) { return false }
+  lines = text.trim_prefix(byte_order_mark).lines().filter(line => not line.is_empty())
+  commas = lines.map(line => line.count(","))
+  has_swallowed_a_line(header, header.size) or commas.min() == commas.max()
+}
+
 // The header is read here, because csv.named_reader refuses a repeat even of a name that's ignored.
 pub fn parse(text: Str) -> CustomerList {
   var reader = csv.reader(text, ',')
   header = if reader.next() { reader.row } else { [] }
+  if has_header_swallowed_a_line(header, text) { fail StrayQuote { line: reader.line } }
+
   names = header.map(name => name.trim().lower_ascii())
   if Field.all.any(field => names.count(name => name == field.name) > 1) {
     fail csv.ParseError { line: reader.line, kind: :duplicate_column }
@@ -29,6 +59,7 @@ pub fn parse(text: Str) -> CustomerList {
   columns = Field.all.map(field => names.find(field.name))
   var customers = List<Customer>()
   while reader.next() {
+    if has_swallowed_a_line(reader.row, names.size) { fail StrayQuote { line: reader.line } }
     if reader.row.size != names.size {
       fail csv.ParseError { line: reader.line, kind: :wrong_cell_count }
     }

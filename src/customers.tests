@@ -37,12 +37,32 @@ fn csv_row(cells: [Text], first_column: Int) -> Text {
   reordered.map(cell => "\"" + cell.replace("\"", "\"\"") + "\"").join(",") + "\r\n"
 }
 
+fn stray_quote_line(text: Str) -> Int? {
+  _ = parse(text) catch StrayQuote(refusal) { return refusal.line }
+  none
+}
+
+// README.md's rule for a row that's as long as the header, which refuses even an honest one.
+fn looks_like_two_rows(cells: [Text]) -> Bool {
+  cells.join("").has('\n') and cells.join("").count(",") + 1 >= cells.size
+}
+
 test "every row is one customer, with its cells as typed, whichever column is first" (
   rows: List<[Text; 8]>,
   first: Field,
 ) {
   names = Field.all.map(field => Text(field.name))
   text = csv_row(names, Int(first)) + rows.map(row => csv_row(row, Int(first))).join("")
+  var line = 2
+  for row in rows {
+    if looks_like_two_rows(row) {
+      expect stray_quote_line(text) == line
+      return
+    }
+
+    line += csv_row(row, 0).count("\n")
+  }
+
   expect parse(text).customers.map(customer => customer.cells) == rows
 }
 
@@ -87,7 +107,13 @@ test "other columns are reported and change no customer, whatever they're called
     reported.insert(at, Text(extra.title.reported))
   }
 
-  list = parse(csv_row(titles, 0) + csv_row(row, 0))
+  text = csv_row(titles, 0) + csv_row(row, 0)
+  if looks_like_two_rows(row) {
+    expect parse(text) fails StrayQuote { line: 2 }
+    return
+  }
+
+  list = parse(text)
   expect list.customers == [Customer { line: 2, cells }]
   expect list.ignored_columns == reported.filter_map(name => name)
 }
@@ -165,4 +191,32 @@ test "nor do more of them, with either line break" (customer_count: Place, slips
       }
     }
   }
+}
+
+test "a row on several lines is refused once its cells, even ignored ones, have a line's commas" {
+  in_street = each(0..=6)
+  in_phone = each(0..=6)
+  line_break = each("", "\r", "\n", "\r\n", "\n\n")
+  row = ["1", "A{line_break}B", ",".repeat(in_street), "C", "D", ",".repeat(in_phone)]
+  expected: Int? = if line_break.has('\n') and in_street + in_phone >= 5 { 3 } else { none }
+  expect stray_quote_line("{header},phone\n\n{csv_row(row, 0)}") == expected
+}
+
+test "ditto marks in different columns are named as the cause, and not the row's length" {
+  expect stray_quote_line("{header}\n1,A,\",C,D\n2,A,B,\",D\n") == 2
+}
+
+test "a header that swallows a customer is refused, even if it gains columns by that" {
+  start = each("", "\u{feff}\n")
+  customer = each("1,Ann,1 High St,Leeds,LS1,\"", "\",Ann,1 High St,Leeds,LS1,0113")
+  expect stray_quote_line("{start}{header},\"\n{customer}\n\n") == 1 + start.count("\n")
+}
+
+test "a column's title may be typed on two lines" {
+  titles = "{header},\"Phone\nnumber\""
+  expect parse("{titles}\n").customers.is_empty()
+  expect parse("{titles}\n1,A,B,C,D,E\n").customers.size == 1
+
+  // Both of this header's lines have five commas, but the customer's has ten.
+  expect parse("{titles},a,b,c,d,e\n1,A,B,C,D,E,a,b,c,d,e\n").customers.size == 1
 }

@@ -4,7 +4,7 @@ import csv
 import io
 import system
 import ./comparison { Incompatible }
-import ./customers { CustomerList, MissingColumn }
+import ./customers { CustomerList, MissingColumn, StrayQuote }
 import ./exporting { Export, Misread }
 import ./layout { can_be_sent }
 import ./legacy { Damaged, Legacy, TooManyRecords }
@@ -80,6 +80,7 @@ fn read_customers(path: Path) -> CustomerList {
         message: system.unquoted_line("{problem}"),
       }
       MissingColumn(problem) => Failure { exit: :bad_input, message: "{problem}" }
+      StrayQuote(problem) => Failure { exit: :bad_input, message: "{problem}" }
     }
   }
 }
