@@ -107,6 +107,25 @@ test "ditto marks that make two customers into one refuse the list" with scenari
   })
 }
 
+fn second_header(line: Int) -> Text {
+  "the row that begins on line {line} seems to be a second header (were two lists joined?)"
+}
+
+test "the header of a second list isn't sent as a customer" with scenarios {
+  swapped = "Name,ID,Street,City,Postcode\nBo Day,2,2 High St,York,YO1 7HH\n"
+  marked = """
+    2,Bo Day,2 High St,York,YO1 7HH
+    \u{feff}id, name ,street,city,postcode
+    3,Cy Fox,3 High St,York,YO1 7HH
+
+    """
+  with_customers(header + ann + swapped, () => {
+    expect_refusal("in out", 2, second_header(3))
+    write_file("in", header + ann + marked)
+    expect_refusal("in out", 2, second_header(4))
+  })
+}
+
 test "an address on two lines, many commas on one, or a few columns' names are all accepted"
     with scenarios {
   rows = """
