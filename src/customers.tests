@@ -220,3 +220,55 @@ test "a column's title may be typed on two lines" {
   // Both of this header's lines have five commas, but the customer's has ten.
   expect parse("{titles},a,b,c,d,e\n1,A,B,C,D,E,a,b,c,d,e\n").customers.size == 1
 }
+
+// A list of one customer, as some other program might export it.
+data OtherList {
+  has_byte_order_mark: Bool,
+  quotes_titles: Bool,
+  ends_lines_with_cr: Bool,
+  titles: [TitleStyle; 8],
+  optional_columns: [Bool; 3],
+  other_columns: List<Title>,
+}
+
+data TitleStyle { position: Place, is_in_capitals: Bool, has_spaces: Bool }
+
+fn OtherList.csv(self) -> Text {
+  var row = @other_columns.map(title => Text(title.typed))
+  for i, field in Field.all {
+    if not field.is_required and not @optional_columns[i - 5] { continue }
+    style = @titles[i]
+    name: Text = if style.is_in_capitals { field.name.upper_ascii() } else { field.name }
+    row.insert(style.position % (row.size + 1), if style.has_spaces { " {name}\t" } else { name })
+  }
+
+  mark = if @has_byte_order_mark { "\u{feff}" } else { "" }
+  quote = if @quotes_titles { "\"" } else { "" }
+  end = if @ends_lines_with_cr { "\r\n" } else { "\n" }
+  mark + row.map(title => quote + title + quote).join(",") + end + row.map(_ => "x").join(",") + end
+}
+
+fn refusal_of(text: Str) -> Text? {
+  _ = parse(text) catch e { return "{e}" }
+  none
+}
+
+test "two lists that are each accepted are refused when joined, at the second one's header" (
+  first: OtherList,
+  second: OtherList,
+) {
+  expect parse(first.csv()).customers.size == 1 and parse(second.csv()).customers.size == 1
+  for appended in [first, second] {
+    refusal = refusal_of(first.csv() + appended.csv()) else "accepted"
+    expect refusal.contains("line 3 seems to be a second header")
+  }
+}
+
+test "a row that lacks any one of the required names is a customer" {
+  missing = each(0..5)
+  var row = Field.all.map(field => Text(field.name))
+  row[missing] = each(Text(""), "{row[missing]}s", row[(missing + 1) % 5])
+  expect parse(
+    csv_row(Field.all.map(field => Text(field.name)), 0) + csv_row(row, 0)
+  ).customers.size == 1
+}
