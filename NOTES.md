@@ -6,10 +6,9 @@
   one row of 11 columns with no comma in any cell, and Ann would vanish. So a header on several lines
   is also refused if every line of the list has the same number of commas. An honest header that's
   broken exactly in the middle, with no customers under it, is refused too.
-- **Should a CSV that looks cut short or joined up be refused?** One that ends partway through its
+- **Should a CSV that looks cut short be refused?** One that ends partway through its
   last cell is taken as it is, since CSV needs no final line break, so `LS1 4AP` may go out as `LS`.
-  If two lists are joined, the second header is sent as a customer whose name is "name". A list with
-  only a header replaces OUT with a file of no customers. All three can exit with 0.
+  A list with only a header replaces OUT with a file of no customers. Both can exit with 0.
 - **Is a value blank if nothing in it can be seen?** A name that's only a no-break or zero-width
   space is sent, and so are Unicode's own line breaks (U+0085, U+2028), which some programs would
   take for the end of a record. The old writer does the same, so changing either needs an exception
@@ -53,8 +52,8 @@
 - Column names ignore case and the spaces around them. Other columns are ignored, even if their
   names repeat, and the report names them. A field with two columns refuses the CSV.
 - One malformed row, or any text that isn't UTF-8, refuses the whole CSV.
-- Of several bad rows, the first is named. One that seems to have swallowed another is named by the
-  line where it begins, with a stray quote as the likely cause, even if its length is wrong too.
+- Of several bad rows, the first is named. A second header or a stray quote is given as the cause
+  even if the row's length is wrong too.
 - A line ends with LF or CR LF. A lone CR in a quoted cell doesn't make its row run over two lines.
 - OUT is replaced, even if everyone is held back, but never if it's the CSV itself.
 - OUT is refused if it's the file or pipe that the report goes to. A terminal or /dev/null may take

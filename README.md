@@ -40,6 +40,10 @@ commas as the header has columns less one. An honest row like that is refused to
 breaks are taken out. The same goes for the header, which is also refused if it runs over more than
 one line and every line of the list has the same number of commas.
 
+A row after the header also refuses the CSV if all five required fields' names are among its cells, in
+any order, as happens when two lists are joined. Case, the spaces around a name and a byte-order mark
+at the start of the row are ignored. Both refusals name the line where the row begins.
+
 Each record is 179 bytes, padded with spaces, and a line feed.
 
 | Record | Contents |
@@ -103,6 +107,7 @@ character, where the old writer would cut into it, and is reported as shortened.
   That's what shows that the printed report names everyone who was held back or shortened.
 - If every line is one customer with the right number of commas, stray quotes make nobody vanish.
   That's tried with every pair of them in small lists, and with generated runs of more.
+- Two joined lists are refused at the second header, on generated pairs of lists.
 - Accents, flags, joined emoji and Korean and Indic syllables stay in one piece.
 - The C module, reading the CSV, the reason that's given for a hold, and the exit codes.
 - OUT is refused if it's the file or pipe that the report goes to, so neither spoils the other.

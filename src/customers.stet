@@ -15,12 +15,19 @@ MissingColumn is Shown {
   fn text(self) -> LogLine { "the header has no column named {@field.name}" }
 }
 
-// The line is the one on which the row begins.
+// In both of these, the line is the one on which the row begins.
 pub data StrayQuote { line: Size }
+pub data SecondHeader { line: Size }
 
 StrayQuote is Shown {
   fn text(self) -> LogLine {
     "the row that begins on line {@line} seems to have swallowed the next (look for a stray quote)"
+  }
+}
+
+SecondHeader is Shown {
+  fn text(self) -> LogLine {
+    "the row that begins on line {@line} seems to be a second header (were two lists joined?)"
   }
 }
 
@@ -41,6 +48,43 @@ fn has_header_swallowed_a_line(header: [Text], text: Str) -> Bool {
   has_swallowed_a_line(header, header.size) or commas.min() == commas.max()
 }
 
+fn has_column(row: [Text], field: Field) -> Bool {
+  for i, cell in row {
+    title = if i == 0 { cell.trim_prefix(byte_order_mark) } else { cell[..] }
+    if title.trim().equals_no_case_ascii(field.name) { return true }
+  }
+
+  false
+}
+
+fn is_header(row: [Text]) -> Bool {
+  Field.all.all(field => not field.is_required or has_column(row, field))
+}
+
+// A byte-order mark before a quote is valid only at the start of a list, so a second header like
+// that has to be read as the start of one.
+fn starts_another_list(text: Str, line: Size) -> Bool {
+  rest = text.split('\n').list()[line - 1..].join("\n")
+  var reader = csv.reader(rest, ',')
+  (reader.next() catch _ { false }) and is_header(reader.row)
+}
+
+// Reads a row after the header, and refuses it unless it's one customer. A wrong length is tested
+// last, since the other faults are likely causes of it.
+fn next_customer_row(edit reader: csv.Reader, text: Str, column_count: Size) -> Bool {
+  has_row = reader.next() catch malformed {
+    if starts_another_list(text, reader.line) { fail SecondHeader { line: reader.line } }
+    fail malformed
+  }
+
+  if not has_row { return false }
+  line = reader.line
+  if is_header(reader.row) { fail SecondHeader { line } }
+  if has_swallowed_a_line(reader.row, column_count) { fail StrayQuote { line } }
+  if reader.row.size != column_count { fail csv.ParseError { line, kind: :wrong_cell_count } }
+  true
+}
+
 // The header is read here, because csv.named_reader refuses a repeat even of a name that's ignored.
 pub fn parse(text: Str) -> CustomerList {
   var reader = csv.reader(text, ',')
@@ -58,12 +102,7 @@ pub fn parse(text: Str) -> CustomerList {
 
   columns = Field.all.map(field => names.find(field.name))
   var customers = List<Customer>()
-  while reader.next() {
-    if has_swallowed_a_line(reader.row, names.size) { fail StrayQuote { line: reader.line } }
-    if reader.row.size != names.size {
-      fail csv.ParseError { line: reader.line, kind: :wrong_cell_count }
-    }
-
+  while next_customer_row(edit reader, text, names.size) {
     var cells: [Text; field_count] = [""; field_count]
     for i, column in columns {
       if column is some(at) { cells[i] = reader.row[at] }

@@ -42,9 +42,20 @@ fn stray_quote_line(text: Str) -> Int? {
   none
 }
 
-// README.md's rule for a row that's as long as the header, which refuses even an honest one.
-fn looks_like_two_rows(cells: [Text]) -> Bool {
-  cells.join("").has('\n') and cells.join("").count(",") + 1 >= cells.size
+fn refusal_of(text: Str) -> Text? {
+  _ = parse(text) catch e { return "{e}" }
+  none
+}
+
+// README.md's rules for a row that's as long as the header, which refuse even an honest one.
+fn expected_refusal(cells: [Text], line: Size) -> Text? {
+  titles = [Text(cells[0].trim_prefix("\u{feff}"))] + cells[1..]
+  names = titles.map(title => title.trim().lower_ascii())
+  if header.split(',').all(name => names.has(name)) { return "{SecondHeader { line }}" }
+
+  text = cells.join("")
+  if text.has('\n') and text.count(",") + 1 >= cells.size { return "{StrayQuote { line }}" }
+  none
 }
 
 test "every row is one customer, with its cells as typed, whichever column is first" (
@@ -55,8 +66,8 @@ test "every row is one customer, with its cells as typed, whichever column is fi
   text = csv_row(names, Int(first)) + rows.map(row => csv_row(row, Int(first))).join("")
   var line = 2
   for row in rows {
-    if looks_like_two_rows(row) {
-      expect stray_quote_line(text) == line
+    if expected_refusal(row, line) is some(refusal) {
+      expect refusal_of(text) == refusal
       return
     }
 
@@ -108,8 +119,8 @@ test "other columns are reported and change no customer, whatever they're called
   }
 
   text = csv_row(titles, 0) + csv_row(row, 0)
-  if looks_like_two_rows(row) {
-    expect parse(text) fails StrayQuote { line: 2 }
+  if expected_refusal(row, 2) is some(refusal) {
+    expect refusal_of(text) == refusal
     return
   }
 
@@ -248,11 +259,6 @@ fn OtherList.csv(self) -> Text {
   mark + row.map(title => quote + title + quote).join(",") + end + row.map(_ => "x").join(",") + end
 }
 
-fn refusal_of(text: Str) -> Text? {
-  _ = parse(text) catch e { return "{e}" }
-  none
-}
-
 test "two lists that are each accepted are refused when joined, at the second one's header" (
   first: OtherList,
   second: OtherList,
@@ -271,4 +277,31 @@ test "a row that lacks any one of the required names is a customer" {
   expect parse(
     csv_row(Field.all.map(field => Text(field.name)), 0) + csv_row(row, 0)
   ).customers.size == 1
+}
+
+test "the names count in ignored columns too" {
+  text = "{header},a,b,c,d,e\n1,A,B,C,D,name,postcode,city,id,street\n"
+  expect parse(text) fails SecondHeader { line: 2 }
+}
+
+test "a byte-order mark is ignored only at the start of a row" {
+  expect parse("{header}\nid,\u{feff}name,street,city,postcode\n").customers.size == 1
+}
+
+test "a malformed row after a byte-order mark is a second header only if it has the names" {
+  row = each(`"1",A,B,C,D`, `"id",name,street,city,"postcode`)
+  expect parse("{header}\n\u{feff}{row}\n") fails csv.ParseError { line: 2, kind: :bare_quote }
+}
+
+test "of several bad rows, the first is named" {
+  bad_rows: List<Text> = [
+    header,
+    "\u{feff}\"id\",name,street,city,postcode,\"Phone\nnumber\"",
+    "2,A,B,\",D\n3,A,B,\",D",
+    "4,A",
+    "5,A\"A,B,C,D",
+  ]
+  start = "{header}\n1,\"A\nA\",B,C,D\n\n{each(bad_rows)}\n"
+  refusal = refusal_of(start) else "accepted"
+  expect refusal.contains("line 5") and refusal_of(start + each(bad_rows)) == refusal
 }

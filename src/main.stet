@@ -4,7 +4,7 @@ import csv
 import io
 import system
 import ./comparison { Incompatible }
-import ./customers { CustomerList, MissingColumn, StrayQuote }
+import ./customers { CustomerList, MissingColumn, SecondHeader, StrayQuote }
 import ./exporting { Export, Misread }
 import ./layout { can_be_sent }
 import ./legacy { Damaged, Legacy, TooManyRecords }
@@ -81,6 +81,7 @@ fn read_customers(path: Path) -> CustomerList {
       }
       MissingColumn(problem) => Failure { exit: :bad_input, message: "{problem}" }
       StrayQuote(problem) => Failure { exit: :bad_input, message: "{problem}" }
+      SecondHeader(problem) => Failure { exit: :bad_input, message: "{problem}" }
     }
   }
 }
