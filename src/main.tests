@@ -75,6 +75,103 @@ test "a note of one letter under 25 accents is left out and reported, on one rec
   })
 }
 
+const professor =
+  "7,Professor Alexandra Montgomery-Smythe,The Old Rectory 145 Upper Wellington Road"
+
+const flat = "Wellington Court Apartment 214"
+
+test "a customer whose flat number can't be sent is held back" with scenarios {
+  input = """
+    id,name,street,city,postcode,street2
+    {professor},Newcastle-under-Lyme North,ST5 1AA,{flat}
+    8,Ann Lee,1 High St,Leeds,LS1 4AP,
+
+    """
+  with_customers(input, () => {
+    stdout = """
+      line 2, id "7": HELD BACK: street2 is part of the address, and can't be sent whole
+        the old writer sent this customer
+        name: "Professor Alexandra Montgomery-Smythe"
+          old: "Professor Alexandra Montgomery"
+        street: "The Old Rectory 145 Upper Wellington Road"
+          old: "The Old Rectory 145 Upper Well"
+        city: "Newcastle-under-Lyme North"
+          old: "Newcastle-under-Lyme"
+        street2: "Wellington Court Apartment 214"
+          old: "Wellington Court Apa"
+
+      Sent: 1, of whom 0 with an optional field shortened
+      Held back: 1
+      Customers on whom the writers differ: 1
+      Trailer's count: 1 (old writer: 2)
+
+      """
+    expect run_command("in out") == CommandResult { exit_code: 1, stdout }
+    expect read_file("out") == record(ann_record.replace("C1", "C8")) + record("T000000001")
+  })
+}
+
+test "street2 takes the last continuation, and the note is shortened" with scenarios {
+  input = """
+    id,name,street,city,postcode,street2,note
+    {professor},Leeds,LS1 4AP,{flat},Leave parcels with the stationmaster
+
+    """
+  with_customers(input, () => {
+    stdout = """
+      line 2, id "7": sent
+        name: "Professor Alexandra Montgomery-Smythe"
+          old: "Professor Alexandra Montgomery"
+          new: whole
+        street: "The Old Rectory 145 Upper Wellington Road"
+          old: "The Old Rectory 145 Upper Well"
+          new: whole
+        street2: "Wellington Court Apartment 214"
+          old: "Wellington Court Apa"
+          new: whole
+        note (SHORTENED): "Leave parcels with the stationmaster"
+          old: "Leave parcels with the station"
+          new: "Leave parcels with the station"
+
+      Sent: 1, of whom 1 with an optional field shortened
+      Held back: 0
+      Customers on whom the writers differ: 1
+      Trailer's count: 4 (old writer: 1)
+
+      """
+    expect run_command("in out") == CommandResult { stdout }
+    file = read_file("out") else ""
+    expect file.lines()[0][99..119] == "Wellington Court Apa"
+    expect file.ends_with(record("X7       36020rtment 214") + record("T000000004"))
+  })
+}
+
+test "a blank postcode is the reason for a hold, even if street2 won't fit either" with scenarios {
+  input = """
+    id,name,street,city,postcode,street2
+    {professor},Newcastle-under-Lyme North,,{flat}
+
+    """
+  with_customers(input, () => {
+    stdout = """
+      line 2, id "7": HELD BACK: postcode is required, but blank
+        the old writer skipped this customer too
+        name: "Professor Alexandra Montgomery-Smythe"
+        street: "The Old Rectory 145 Upper Wellington Road"
+        city: "Newcastle-under-Lyme North"
+        street2: "Wellington Court Apartment 214"
+
+      Sent: 0, of whom 0 with an optional field shortened
+      Held back: 1
+      Customers on whom the writers differ: 0
+      Trailer's count: 0 (old writer: 0)
+
+      """
+    expect run_command("in out") == CommandResult { exit_code: 1, stdout }
+    expect read_file("out") == record("T000000000")
+  })
+}
+
 test "input that can't be read leaves the earlier file alone" with scenarios {
   with_customers(header + ann + "2,Bo\n", () => {
     expect_refusal("in out", 2, "a row has a different number of cells than the header, on line 3")
