@@ -126,21 +126,22 @@ fn matches(entry: Entry, layout: Layout) -> Bool {
     )
 }
 
-// From the cells to the old reader: nobody who fits is missing, and no required field is shortened.
-pub proof fn required_fields_arrive_whole(customers: [Customer], export: Export) {
+// From the cells to the old reader: nobody who fits is missing, and neither a required field nor
+// street2 is shortened.
+pub proof fn addresses_arrive_whole(customers: [Customer], export: Export) {
   require export.is_for(customers)
 
   spec fitting = customers.filter(customer => can_be_sent(customer.cells))
   claim export.entries.size == fitting.size
   claim every i, customer in fitting {
-    every field in 0..5 {
+    every field in 0..6 {
       export.entries[i].values[field] == value_of(customer.cells[field]).bytes
     }
   }
 
   layouts_follow_customers(customers, export.outcomes)
   prove every i, customer in fitting {
-    every field in 0..5 {
+    every field in 0..6 {
       export.entries[i].values[field] == value_of(customer.cells[field]).bytes
     }
   } by {

@@ -16,6 +16,9 @@ pub type Layout { pub readonly splits: List<Split> }
     if field.is_required { @splits[Int(field)].is_whole() }
   }
 
+  // Nor is the rest of the address.
+  claim @splits[Int(Field.street2)].is_whole()
+
   // Each continuation repeats the id, so the id itself never continues.
   claim @splits[0].continuation_count() == 0
   claim @splits.sum(split => split.continuation_count()) <= 3
