@@ -22,16 +22,14 @@
   important field is shortened for want of one.
 - **What is the mailing house's real layout?** SPEC.md gives none. The fields, their widths and
   priority, and the limit of three continuations were chosen here, and README.md lists them.
-- **May an optional field be shortened?** SPEC.md protects only required fields. So a customer is
-  sent with an optional field shortened, and the report says so. That includes `street2`, which may
-  have a flat's number. The exit code is still 0.
 - **Does the trailer count itself?** Here it counts the records before it, continuations included.
 
 ## Rules that always hold
 1. A customer who needs no continuation, meaning that every value fits its field once it's cleaned,
    comes out byte for byte as the old writer had it.
 2. No character is split between records, or cut in half at the end of a value.
-3. No required field is shortened. The customer is held back instead.
+3. No required field is shortened, and nor is street2, so everyone who is sent has their whole
+   address. The customer is held back instead.
 4. Nobody gets more than three continuations, and no field gets one that a more important field
    could have used.
 5. The trailer's count equals the records actually written.
@@ -47,7 +45,9 @@
 - The old writer skips a customer with a blank required field, so rule 1 holds for them too.
 - Values are cut at the last whole character that fits, and not between words.
 - Spaces inside a value are kept and take up room, so a continuation may have nothing else.
-- An optional value is shortened at a character that's too wide for a continuation.
+- A company or note is shortened at a character that's too wide for a continuation.
+- Shortening a company or note doesn't change the exit code.
+- street2 is given as the reason for a hold only if no other reason applies.
 - Customers keep their order. Repeated ids are written, as they were by the old writer.
 - Column names ignore case and the spaces around them. Other columns are ignored, even if their
   names repeat, and the report names them. A field with two columns refuses the CSV.

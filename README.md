@@ -52,17 +52,18 @@ Each record is 179 bytes, padded with spaces, and a line feed.
 | Continuation | `X`, the id (8), its own number from 1 to 3 (1), the field's number from 2 to 8 (1), the offset in the value at which it resumes (3), and more of the value (40) |
 | Trailer | `T`, and the number of records before it (9) |
 
-A customer has up to three continuations, and each field in turn takes as many as it needs. An
-optional field that doesn't get enough is shortened, and the report says so. A customer is held back
-if the required fields need more than three, if one is blank or has a single character of over 40
-bytes, or if the id is too long. A character is what a person sees as one, such as a letter with its
-accents, or a flag.
+A customer has up to three continuations, and each field in turn takes as many as it needs. A
+company or note that doesn't get enough is shortened, and the report says so. street2 may be blank,
+but it's part of the address, so it's never shortened. A customer is held back if the required fields
+and street2 need more than three continuations or have a single character of over 40 bytes, if a
+required field is blank, or if the id is too long. A character is what a person sees as one, such as
+a letter with its accents, or a flag.
 
 A customer *needs no continuation* if every value fits its field, once control bytes have become
 spaces and the spaces around it are gone. Those customers come out byte for byte as the old writer
 had them. One other kind is sent on a single record, and may differ: a customer whose only overlong
-values are optional, and overflow at a character of over 40 bytes. Such a value stops before that
-character, where the old writer would cut into it, and is reported as shortened.
+values are a company or note, and overflow at a character of over 40 bytes. Such a value stops before
+that character, where the old writer would cut into it, and is reported as shortened.
 
 ## How it's checked
 **Proved,** from the customers' cells to the bytes that are saved
@@ -71,9 +72,9 @@ character, where the old writer would cut into it, and is reported as shortened.
   bytes of a code point. Each is as full as it can be without passing the start of a character, as
   Stet's Unicode library finds it. In printable ASCII, that uses every byte.
 - A customer is held back just when a required field is blank, the id is too long, or the required
-  fields can't be cut that way into three continuations. Everyone else is sent, in order, with every
-  required field whole.
-- Nobody gets more than three continuations. An optional field is shortened only if no continuation
+  fields and street2 can't be cut that way into three continuations. Everyone else is sent, in order,
+  with every required field and street2 whole.
+- Nobody gets more than three continuations. A company or note is shortened only if no continuation
   would get further, or it and more important fields have taken all three.
 - The file is exactly those customers' records, as in the table above, with each continuation's id,
   number, field and offset. Its trailer's count is the number of records before it.
@@ -96,7 +97,7 @@ character, where the old writer would cut into it, and is reported as shortened.
 **Checked on every run,** before anything is saved
 - The old reader finds just the customers who were sent, in order, with the values that were meant,
   and agrees with the trailer. It's proved that this check passes nothing else, and so that the
-  reader got each required field whole.
+  reader got each required field and street2 whole.
 - Each customer who needs no continuation is byte for byte as the old writer has it. It's proved
   that any difference in the records compared stops the run. Finding each customer's records in the
   two files is only tested.

@@ -34,7 +34,7 @@ test "there's no export if the old reader finds anything but what was sent" {
   expect Export.of(customers) fails Misread {}
 }
 
-test "whatever the cells hold, the old reader gets the required fields back whole" (
+test "whatever the cells hold, the old reader gets the required fields and street2 back whole" (
   rows: List<List<(Field, Text)>>,
   repeats: u8,
 ) {
@@ -43,7 +43,7 @@ test "whatever the cells hold, the old reader gets the required fields back whol
   var sent_count = 0
   for outcome in export.outcomes {
     :sent(layout) = outcome else continue
-    for i in 0..5 {
+    for i in 0..6 {
       expect export.entries[sent_count].values[i] == layout.splits[i].value.bytes
     }
 

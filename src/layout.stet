@@ -34,6 +34,7 @@ pub type Hold =
   | long_id
   | wide_character(Field)
   | too_many_continuations(required_needs: List<Size>)
+  | street2_not_whole
 
 // Gives each field what it needs, in order of priority, until the continuations run out.
 fn share(needs: [Size]) -> List<Size> {
@@ -82,14 +83,24 @@ fn reason_to_hold(splits: [Split]) -> Hold? {
     0
   })
 
-  if needs.sum() > max_continuations { :too_many_continuations(needs) } else { none }
+  if needs.sum() > max_continuations { return :too_many_continuations(needs) }
+
+  // street2 is next in priority, so it has whatever the required fields leave.
+  street2 = splits[Int(Field.street2)]
+  left = max_continuations - needs.sum()
+  if street2.is_whole() and street2.continuation_count() <= left {
+    none
+  } else {
+    :street2_not_whole
+  }
 }
 
-// The first five fields are the required ones.
+// The first five fields are the required ones, and the sixth is street2.
 spec fn fits(splits: [Split]) -> Bool {
   splits[0].value.size <= 8
     and (every i in 0..5 { splits[i].value.size > 0 and splits[i].is_whole() })
-    and splits[..5].sum(split => split.continuation_count()) <= 3
+    and splits[5].is_whole()
+    and splits[..6].sum(split => split.continuation_count()) <= 3
 }
 
 // Takes splits that have all the continuations they could use, and leaves each field its share.
@@ -106,6 +117,9 @@ fn Layout.sharing(take splits: List<Split>) -> Layout {
 
   shares = share(splits.map(split => split.continuation_count()))
   spec full = splits
+  prove full[..6].sum(split => split.continuation_count())
+    == full.map(split => split.continuation_count())[..6].sum()
+  prove shares[5] == full[5].continuation_count()
   for i in 0..field_count {
     invariant splits.size == field_count
     invariant every later in i..field_count { splits[later] == full[later] }
@@ -118,12 +132,16 @@ fn Layout.sharing(take splits: List<Split>) -> Layout {
     splits[i].limit_to(shares[i])
   }
 
+  prove splits[5].ends == full[5].ends
   Layout { splits }
 }
 
 // The fewest continuations that hold all of a field's value, or 4 if three don't.
 spec fn need(cells: [Text; field_count], field: Field) -> Int {
   opaque
+
+  claim 0 <= result <= 4
+
   value = value_of(cells[Int(field)])
   if reach(value, field.width, 0) == value.size { return 0 }
   if reach(value, field.width, 1) == value.size { return 1 }
@@ -131,12 +149,22 @@ spec fn need(cells: [Text; field_count], field: Field) -> Int {
   if reach(value, field.width, 3) == value.size { 3 } else { 4 }
 }
 
+spec fn address_need(cells: [Text; field_count]) -> Int {
+  opaque
+
+  need(cells, :name)
+    + need(cells, :street)
+    + need(cells, :city)
+    + need(cells, :postcode)
+    + need(cells, :street2)
+}
+
 pub spec fn can_be_sent(cells: [Text; field_count]) -> Bool {
   opaque
 
   (every i in 0..5 { value_of(cells[i]).size > 0 })
     and value_of(cells[0]).size <= 8
-    and need(cells, :name) + need(cells, :street) + need(cells, :city) + need(cells, :postcode) <= 3
+    and address_need(cells) <= 3
 }
 
 // This is what it means to need no continuation.
@@ -166,12 +194,12 @@ pub fn Layout.of(cells: [Text; field_count]) -> Layout {
   Layout.sharing(splits)
 }
 
-// The only overlong value that a customer without continuations can have is an optional one that no
-// continuation would help, because its next character is too wide for one.
+// The only overlong value that a customer without continuations can have is a company or note that
+// no continuation would help, because its next character is too wide for one.
 pub proof fn overflow_is_continued_if_it_can_be(layout: Layout, field: Field) {
   spec split = layout.splits[Int(field)]
   claim if layout.continuation_count() == 0 and split.value.size > field.width {
-    not field.is_required and split.needs_no_more()
+    (field == :company or field == :note) and split.needs_no_more()
   }
 }
 

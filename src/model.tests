@@ -90,7 +90,8 @@ fn send(take values: List<Characters>) -> Sent? {
       so_far.add(piece)
     }
 
-    if field < required_count and not values[field].is_empty() { return none }
+    may_be_shortened = names[field] == "company" or names[field] == "note"
+    if not may_be_shortened and not values[field].is_empty() { return none }
     kept.push(so_far)
   }
 

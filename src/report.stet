@@ -44,6 +44,7 @@ fn explain(hold: Hold) -> Text {
       each_need = needy.map(field => "{field.name} {needs[Int(field)]}").join(", ")
       "required fields need {needs.sum()} continuations ({each_need}), and the limit is {max_continuations}"
     }
+    :street2_not_whole => "street2 is part of the address, and can't be sent whole"
   }
 }
 

@@ -16,10 +16,11 @@ proof fn pieces_decide_as_cells(cells: [Text; field_count], splits: [Split]) {
       }
   }
 
-  prove splits[..5].sum(split => split.continuation_count())
+  prove splits[..6].sum(split => split.continuation_count())
     == splits[0].continuation_count()
       + splits[1].continuation_count()
       + splits[2].continuation_count()
       + splits[3].continuation_count()
       + splits[4].continuation_count()
+      + splits[5].continuation_count()
 }
