@@ -6,23 +6,6 @@
   one row of 11 columns with no comma in any cell, and Ann would vanish. So a header on several lines
   is also refused if every line of the list has the same number of commas. An honest header that's
   broken exactly in the middle, with no customers under it, is refused too.
-- **Should a CSV that looks cut short be refused?** One that ends partway through its
-  last cell is taken as it is, since CSV needs no final line break, so `LS1 4AP` may go out as `LS`.
-  A list with only a header replaces OUT with a file of no customers. Both can exit with 0.
-- **Is a value blank if nothing in it can be seen?** A name that's only a no-break or zero-width
-  space is sent, and so are Unicode's own line breaks (U+0085, U+2028), which some programs would
-  take for the end of a record. The old writer does the same, so changing either needs an exception
-  to rule 1.
-- **Who "needs no continuation"?** Here it's a customer whose every value fits its field, and not
-  everyone who ends up on one record. A note of one letter under 25 accents is too long for its
-  field and too wide for a continuation. The old writer cuts that character in half, so SPEC.md's
-  first two rules can't both hold. Rule 2 wins: the customer is sent on one record, with the note
-  shortened before that character, and the report says so. Should they be held back instead? If such
-  a character follows a space, a continuation can be spent on just that space, while a less
-  important field is shortened for want of one.
-- **What is the mailing house's real layout?** SPEC.md gives none. The fields, their widths and
-  priority, and the limit of three continuations were chosen here, and README.md lists them.
-- **Does the trailer count itself?** Here it counts the records before it, continuations included.
 
 ## Rules that always hold
 1. A customer who needs no continuation, meaning that every value fits its field once it's cleaned,
@@ -41,11 +24,13 @@
 ## Other rules
 - Both writers clean values: they turn ASCII control bytes, such as line breaks, into spaces, and
   drop the spaces around a value. That doesn't count as shortening, and isn't reported.
-- Other white space, such as a no-break space, is text. A value that has only that isn't blank.
+- Other white space and invisible characters, such as a no-break or zero-width space, U+0085 or
+  U+2028, are text, as they were for the old writer. A value that has only those isn't blank.
 - The old writer skips a customer with a blank required field, so rule 1 holds for them too.
 - Values are cut at the last whole character that fits, and not between words.
 - Spaces inside a value are kept and take up room, so a continuation may have nothing else.
-- A company or note is shortened at a character that's too wide for a continuation.
+- A company or note is shortened at a character that's too wide for a continuation, even if that
+  spends a continuation on the space before it.
 - Shortening a company or note doesn't change the exit code.
 - street2 is given as the reason for a hold only if no other reason applies.
 - Customers keep their order. Repeated ids are written, as they were by the old writer.
@@ -55,6 +40,7 @@
 - Of several bad rows, the first is named. A second header or a stray quote is given as the cause
   even if the row's length is wrong too.
 - A line ends with LF or CR LF. A lone CR in a quoted cell doesn't make its row run over two lines.
+- A list with only a header gives a file of no customers.
 - OUT is replaced, even if everyone is held back, but never if it's the CSV itself.
 - OUT is refused if it's the file or pipe that the report goes to. A terminal or /dev/null may take
   both.

@@ -44,6 +44,8 @@ A row after the header also refuses the CSV if all five required fields' names a
 any order, as happens when two lists are joined. Case, the spaces around a name and a byte-order mark
 at the start of the row are ignored. Both refusals name the line where the row begins.
 
+The CSV needs no final line break, so one that's cut off inside its last cell can't be detected.
+
 Each record is 179 bytes, padded with spaces, and a line feed.
 
 | Record | Contents |

@@ -79,3 +79,13 @@ test "a character too wide for any record holds a customer back, except in a com
   // The company can't use a continuation, so it leaves all three to the note.
   expect shares_for([(:company, value), needing(:note, 3)]) == [0, 0, 0, 0, 0, 0, 0, 3]
 }
+
+test "an invisible character is text, so a name that has only that isn't blank" {
+  name = each("\u{a0}", "\u{200b}", "\u{85}", "\u{2028}")
+  expect Layout.of(cells_with([(:name, name)])).split(:name).kept() == name
+}
+
+test "a continuation may go to just the space before a character that's too wide" {
+  company: Text = "x".repeat(30) + " e" + "\u{301}".repeat(20)
+  expect shares_for([(:company, company), needing(:note, 3)]) == [0, 0, 0, 0, 0, 0, 1, 2]
+}

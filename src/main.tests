@@ -45,6 +45,20 @@ test "if anyone is held back, the rest are saved and the exit code is 1" with sc
   })
 }
 
+test "a list with only a header gives a file of no customers" with scenarios {
+  with_customers(header, () => {
+    expect run_command("in out").exit_code == 0
+    expect read_file("out") == record("T000000000")
+  })
+}
+
+test "a list that's cut off inside its last cell is taken as it is" with scenarios {
+  with_customers(header + ann.trim_suffix("1 4AP\n"), () => {
+    expect run_command("in out").exit_code == 0
+    expect read_file("out") == record(ann_record.trim_suffix("1 4AP")) + record("T000000001")
+  })
+}
+
 test "a misspelled column is left out of the file, and named in the report" with scenarios {
   with_customers("compnay," + header + "Acme," + ann, () => {
     ran = run_command("in out")
