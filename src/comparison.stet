@@ -85,9 +85,6 @@ pub fn compare(customers: [Customer], export: Export) -> Comparison {
   for index, customer in customers {
     invariant are_findings_for(findings, customers[..index])
 
-    prove customers[..index + 1].filter(needs_finding)
-      == customers[..index].filter(needs_finding)
-        + if needs_finding(customer) { [customer] } else { [] }
     hold: Hold? = if export.outcomes[index] is :held(reason) { reason } else { none }
     from_old = if skipped.has(index) { none } else { some(old_file.next()) }
     from_new = if hold is none { some(new_file.next()) } else { none }

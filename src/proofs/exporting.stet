@@ -4,8 +4,6 @@ part of exporting
 proof fn entry_is_whole(entry: Entry, layout: Layout, customer: Customer) {
   require is_entry_for(entry, layout), layout.is_for(customer.cells)
   claim every field in 0..6 { entry.values[field] == value_of(customer.cells[field]).bytes }
-
-  prove every field in 0..6 { layout.splits[field].is_whole() }
 }
 
 proof fn layouts_follow_customers(customers: [Customer], outcomes: [Outcome]) {
