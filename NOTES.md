@@ -1,11 +1,12 @@
 # Notes
 
 ## Open questions
-- **Is the extra check of the header wanted?** Counting the commas in a row's cells isn't enough for
-  rule 8. The header `id,name,street,city,postcode,"` over the line `",Ann,1 High St,Leeds,LS1,x` is
-  one row of 11 columns with no comma in any cell, and Ann would vanish. So a header on several lines
-  is also refused if every line of the list has the same number of commas. An honest header that's
-  broken exactly in the middle, with no customers under it, is refused too.
+- **Are a line and an id enough to name a customer?** Ids may repeat or be blank. If CUSTOMERS is
+  edited after HELD was saved, and another held-back customer with the same id moves onto a row's
+  `list_line`, that row is accepted for them. Nothing in FIXES could tell the two apart.
+- **Should HELD be guarded against the spreadsheet?** Its cells are only cleaned, so a spreadsheet may
+  run one that begins with `=`, or drop the zeros from `007`. A changed `list_id` is refused, but a
+  changed field is taken as a correction.
 
 ## Rules that always hold
 1. A customer who needs no continuation, meaning that every value fits its field once it's cleaned,
@@ -20,6 +21,12 @@
 7. A file is saved only if the old reader gets back from it just what was meant to be sent.
 8. If every line of the list is one customer with the right number of commas, stray quotes never
    make a customer vanish from a saved file unreported.
+9. A correction changes only the customer whom it names, by both line and id. Everyone whom CUSTOMERS
+   alone would send is written just as before.
+10. Everyone held back is in HELD. Given back unedited as FIXES, with the same CUSTOMERS, HELD is
+    accepted and gives the same OUT as the run that wrote it.
+11. No output replaces an input or another output, and exits 2 and 4 save nothing.
+12. HELD is replaced whole or not at all, and OUT only after it.
 
 ## Other rules
 - Both writers clean values: they turn ASCII control bytes, such as line breaks, into spaces, and
@@ -45,3 +52,11 @@
 - OUT is refused if it's the file or pipe that the report goes to. A terminal or /dev/null may take
   both.
 - A file of more than 999,999,999 records is refused, since its trailer couldn't count them.
+- HELD leaves out an ignored column whose cleaned title is a field's name, such as `name` with a
+  control byte after it. Rule 10 needs that, since FIXES can't have a field twice.
+- Rule 10 also changes the test for a second header in FIXES. It looks at the cleaned cells, and
+  doesn't count one that the named customer already has in CUSTOMERS.
+- A `list_line` may have zeros in front, but no sign.
+- A malformed row of FIXES is named by the line on which it begins, and one of CUSTOMERS by the line
+  on which it goes wrong.
+- If HELD is saved and OUT then can't be, the new HELD stays.
