@@ -1,114 +1,30 @@
 // Reads the office's list of customers, which is CSV with a header row.
 import csv
 import ./fields { Field, field_count }
-
-const byte_order_mark = "\u{feff}"
+import ./sheet
 
 // There's a cell for each Field, in order, just as the office typed it.
 pub data Customer { line: Size, cells: [Text; field_count] }
 
 pub data CustomerList { customers: List<Customer>, ignored_columns: List<Text> }
 
-pub data MissingColumn { field: Field }
-
-MissingColumn is Shown {
-  fn text(self) -> LogLine { "the header has no column named {@field.name}" }
+fn field_names(is_required: Bool) -> List<Text> {
+  Field.all.filter(field => field.is_required == is_required).map(field => Text(field.name))
 }
 
-// In both of these, the line is the one on which the row begins.
-pub data StrayQuote { line: Size }
-pub data SecondHeader { line: Size }
-
-StrayQuote is Shown {
-  fn text(self) -> LogLine {
-    "the row that begins on line {@line} seems to have swallowed the next (look for a stray quote)"
-  }
-}
-
-SecondHeader is Shown {
-  fn text(self) -> LogLine {
-    "the row that begins on line {@line} seems to be a second header (were two lists joined?)"
-  }
-}
-
-fn spans_lines(row: [Text]) -> Bool { row.any(cell => cell.has('\n')) }
-
-// Two stray quotes are valid CSV that makes several lines into one row. Unlike an address that's
-// typed on two lines, its cells then hold a whole line's commas.
-fn has_swallowed_a_line(row: [Text], column_count: Size) -> Bool {
-  spans_lines(row) and row.sum(cell => cell.count(",")) >= column_count - 1
-}
-
-// A header can also swallow a line by gaining columns, which leaves too few commas in its cells.
-// What gives that away is that every line of the list, its own included, has as many as the rest.
-fn has_header_swallowed_a_line(header: [Text], text: Str) -> Bool {
-  if not spans_lines(header) { return false }
-  lines = text.trim_prefix(byte_order_mark).lines().filter(line => not line.is_empty())
-  commas = lines.map(line => line.count(","))
-  has_swallowed_a_line(header, header.size) or commas.min() == commas.max()
-}
-
-fn has_column(row: [Text], field: Field) -> Bool {
-  for i, cell in row {
-    title = if i == 0 { cell.trim_prefix(byte_order_mark) } else { cell[..] }
-    if title.trim().equals_no_case_ascii(field.name) { return true }
-  }
-
-  false
-}
-
-fn is_header(row: [Text]) -> Bool {
-  Field.all.all(field => not field.is_required or has_column(row, field))
-}
-
-// A byte-order mark before a quote is valid only at the start of a list, so a second header like
-// that has to be read as the start of one.
-fn starts_another_list(text: Str, line: Size) -> Bool {
-  rest = text.split('\n').list()[line - 1..].join("\n")
-  var reader = csv.reader(rest, ',')
-  (reader.next() catch _ { false }) and is_header(reader.row)
-}
-
-// Reads a row after the header, and refuses it unless it's one customer. A wrong length is tested
-// last, since the other faults are likely causes of it.
-fn next_customer_row(edit reader: csv.Reader, text: Str, column_count: Size) -> Bool {
-  has_row = reader.next() catch malformed {
-    if starts_another_list(text, reader.line) { fail SecondHeader { line: reader.line } }
-    fail malformed
-  }
-
-  if not has_row { return false }
-  line = reader.line
-  if is_header(reader.row) { fail SecondHeader { line } }
-  if has_swallowed_a_line(reader.row, column_count) { fail StrayQuote { line } }
-  if reader.row.size != column_count { fail csv.ParseError { line, kind: :wrong_cell_count } }
-  true
-}
-
-// The header is read here, because csv.named_reader refuses a repeat even of a name that's ignored.
 pub fn parse(text: Str) -> CustomerList {
   var reader = csv.reader(text, ',')
-  header = if reader.next() { reader.row } else { [] }
-  if has_header_swallowed_a_line(header, text) { fail StrayQuote { line: reader.line } }
+  names = sheet.read_header(
+    edit reader,
+    text,
+    required: field_names(is_required: true),
+    optional: field_names(is_required: false),
+  )
 
-  names = header.map(name => name.trim().lower_ascii())
-  if Field.all.any(field => names.count(name => name == field.name) > 1) {
-    fail csv.ParseError { line: reader.line, kind: :duplicate_column }
-  }
-
-  for field in Field.all {
-    if field.is_required and not names.has(field.name) { fail MissingColumn { field } }
-  }
-
-  columns = Field.all.map(field => names.find(field.name))
+  columns = sheet.field_columns(names)
   var customers = List<Customer>()
-  while next_customer_row(edit reader, text, names.size) {
-    var cells: [Text; field_count] = [""; field_count]
-    for i, column in columns {
-      if column is some(at) { cells[i] = reader.row[at] }
-    }
-
-    customers.push(Customer { line: reader.line, cells })
+  while sheet.next_row(edit reader, text, names.size) {
+    customers.push(Customer { line: reader.line, cells: sheet.field_cells(reader.row, columns) })
   }
 
   CustomerList { customers, ignored_columns: names.filter(name => Field.from_name(name) is none) }

@@ -1,3 +1,5 @@
+import ./sheet { MissingColumn, SecondHeader, StrayQuote }
+
 const header = "id,name,street,city,postcode"
 
 test "columns are found by name, and an optional one may be left out" {
@@ -23,8 +25,8 @@ test "two columns that aren't fields may have the same name" {
 }
 
 test "a header without a required column is refused" {
-  expect parse("id,name,street,postcode\n") fails MissingColumn { field: :city }
-  expect parse("") fails MissingColumn { field: :id }
+  expect parse("id,name,street,postcode\n") fails MissingColumn { name: "city" }
+  expect parse("") fails MissingColumn { name: "id" }
 }
 
 test "a row of the wrong length, or a repeated column, is refused" {

@@ -4,11 +4,12 @@ import csv
 import io
 import system
 import ./comparison { Incompatible }
-import ./customers { CustomerList, MissingColumn, SecondHeader, StrayQuote }
+import ./customers { CustomerList }
 import ./exporting { Export, Misread }
 import ./layout { can_be_sent }
 import ./legacy { Damaged, Legacy, TooManyRecords }
 import ./report
+import ./sheet { MissingColumn, SecondHeader, StrayQuote }
 
 // Nothing is saved but the export of the customers who were read, once the old reader has read it
 // back and it has been compared with the old writer's file of those same customers.
