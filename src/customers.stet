@@ -4,15 +4,22 @@ import ./fields { Field, field_count }
 import ./sheet
 
 // There's a cell for each Field, in order, just as the office typed it.
-pub data Customer { line: Size, cells: [Text; field_count] }
+pub data Customer { line: Size, cells: [Text; field_count], ignored_cells: List<Text> = [] }
 
-pub data CustomerList { customers: List<Customer>, ignored_columns: List<Text> }
+// `ignored_columns` has names, as the report gives them. `ignored_titles` has them as typed, and
+// goes with each customer's `ignored_cells`.
+pub data CustomerList {
+  customers: List<Customer>,
+  ignored_columns: List<Text>,
+  ignored_titles: List<Text> = [],
+}
 
 fn field_names(is_required: Bool) -> List<Text> {
   Field.all.filter(field => field.is_required == is_required).map(field => Text(field.name))
 }
 
-pub fn parse(text: Str) -> CustomerList {
+// The ignored columns may be most of a list, so their titles and cells are kept only on request.
+pub fn parse(text: Str, keep_ignored: Bool = false) -> CustomerList {
   var reader = csv.reader(text, ',')
   names = sheet.read_header(
     edit reader,
@@ -22,10 +29,24 @@ pub fn parse(text: Str) -> CustomerList {
   )
 
   columns = sheet.field_columns(names)
-  var customers = List<Customer>()
-  while sheet.next_row(edit reader, text, names.size) {
-    customers.push(Customer { line: reader.line, cells: sheet.field_cells(reader.row, columns) })
+  var kept_columns = List<Size>()
+  for column, name in names {
+    if keep_ignored and Field.from_name(name) is none { kept_columns.push(column) }
   }
 
-  CustomerList { customers, ignored_columns: names.filter(name => Field.from_name(name) is none) }
+  ignored_titles = kept_columns.map(column => reader.row[column])
+  var customers = List<Customer>()
+  while sheet.next_row(edit reader, text, names.size) {
+    customers.push(Customer {
+      line: reader.line,
+      cells: sheet.field_cells(reader.row, columns),
+      ignored_cells: kept_columns.map(column => reader.row[column]),
+    })
+  }
+
+  CustomerList {
+    customers,
+    ignored_columns: names.filter(name => Field.from_name(name) is none),
+    ignored_titles,
+  }
 }

@@ -14,7 +14,7 @@ import ./sheet { MissingColumn, SecondHeader, StrayQuote }
 // Nothing is saved but the export of the customers who were read, once the old reader has read it
 // back and it has been compared with the old writer's file of those same customers.
 claim before io.save(_, bytes, _) {
-  any customers.parse(_) returned list {
+  any customers.parse(_, _) returned list {
     any comparison.compare(compared, export) returned _ {
       compared == list.customers
         and export.is_for(list.customers)
@@ -25,7 +25,7 @@ claim before io.save(_, bytes, _) {
 }
 
 // The customers are those in CUSTOMERS.
-claim before customers.parse(text) {
+claim before customers.parse(text, _) {
   any cli.read<Options>(_, _, _, _, _) returned options {
     any io.read_text(path, _) returned contents {
       path == options.customers.path() and text == contents
@@ -132,7 +132,7 @@ fn prepare(list: CustomerList) -> (Export, Text) {
 fn run(options: Options) -> Exit {
   claim if succeeds { io.save returned _ and io.write_stdout returned _ }
   claim if succeeds {
-    any customers.parse(_) returned list {
+    any customers.parse(_, _) returned list {
       result
         == if every customer in list.customers { can_be_sent(customer.cells) } {
           Exit.all_sent

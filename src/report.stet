@@ -34,7 +34,7 @@ fn describe(finding: Finding) -> Text {
   lines
 }
 
-fn explain(hold: Hold) -> Text {
+pub fn explain(hold: Hold) -> Text {
   match hold {
     :blank(field) => "{field.name} is required, but blank"
     :long_id => "the id is over {Field.id.width} bytes, and can't continue"

@@ -2,7 +2,7 @@
 import csv
 import ./fields { Field, field_count }
 
-const byte_order_mark = "\u{feff}"
+pub const byte_order_mark = "\u{feff}"
 
 pub data MissingColumn { name: Text }
 

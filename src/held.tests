@@ -1,0 +1,53 @@
+import ./customers
+
+const header = "id,name,street,city,postcode"
+const own_titles = "list_line,list_id,problem,id,name,street,city,postcode,street2,company,note"
+
+fn held_for(input: Str) -> Text {
+  list = customers.parse(input, keep_ignored: true)
+  text(list, Export.of(list.customers))
+}
+
+test "with nobody held back, there's just the mark and the header" {
+  expect held_for("{header},Phone\n1,Ann,1 High St,Leeds,LS1,0113\n")
+    == "\u{feff}{own_titles},Phone\n"
+}
+
+test "those held back are in the list's order, with all eight fields in order of priority" {
+  input = """
+    note,postcode,city,street,name,id\r
+    Ring,,York,2 Low St,Bo,9\r
+    ,LS1,Leeds,1 High St,Ann,1\r
+    \r
+    ,,,,,\r
+
+    """
+  expect held_for(input).lines()[1..] == [
+    `2,9,"postcode is required, but blank",9,Bo,2 Low St,York,,,,Ring`,
+    `5,,"id is required, but blank",,,,,,,,`,
+  ]
+}
+
+test "titles and cells are cleaned, never shortened, and quoted only where CSV needs it" {
+  long = "é".repeat(200)
+  input = """
+    " Home\nPhone ",{header},"a,b"
+    =1+1\t, 7\0 ,"Bo ""B"" Day",{long},"York\r\nNorth",YO1;2,"x,y"
+
+    """
+  problem = "required fields need 10 continuations (street 10), and the limit is 3"
+  expect held_for(input) == """
+    \u{feff}{own_titles},Home Phone,"a,b"
+    3,7,"{problem}",7,"Bo ""B"" Day",{long},York  North,YO1;2,,,,=1+1,"x,y"
+
+    """
+}
+
+test "an ignored column named like one of HELD's own is left out, and any other stays" {
+  clashing = each("list_line", " List_ID ", "PROBLEM", "problem\u{1}", "Name\0", "\u{7f}note")
+  expect held_for("Fax,{clashing},{header},,Fax\na,b,7,Bo,2 Low St,York,,c,d\n") == """
+    \u{feff}{own_titles},Fax,,Fax
+    2,7,"postcode is required, but blank",7,Bo,2 Low St,York,,,,,a,c,d
+
+    """
+}
