@@ -1,25 +1,47 @@
-// customer-export CUSTOMERS OUT
+// customer-export CUSTOMERS OUT [--held HELD]
 import cli
 import csv
+import file_details
 import io
 import system
 import ./comparison { Incompatible }
 import ./customers { CustomerList }
 import ./exporting { Export, Misread }
+import ./held
 import ./layout { can_be_sent }
 import ./legacy { Damaged, Legacy, TooManyRecords }
 import ./report
 import ./sheet { MissingColumn, SecondHeader, StrayQuote }
 
-// Nothing is saved but the export of the customers who were read, once the old reader has read it
-// back and it has been compared with the old writer's file of those same customers.
-claim before io.save(_, bytes, _) {
-  any customers.parse(_, _) returned list {
-    any comparison.compare(compared, export) returned _ {
-      compared == list.customers
-        and export.is_for(list.customers)
-        and export.file == bytes
-        and Legacy.read(bytes) returned export.entries
+// Nothing is saved but the export of the customers who were read, and the CSV of those whom it
+// holds back. That's once the old reader has read it back and it has been compared with the old
+// writer's file of those same customers. The export goes to OUT, after the CSV has gone to HELD.
+claim before io.save(path, bytes, _) {
+  any cli.read<Options>(_, _, _, _, _) returned options {
+    any customers.parse(_, _) returned list {
+      any comparison.compare(compared, export) returned _ {
+        compared == list.customers
+          and export.is_for(list.customers)
+          and Legacy.read(export.file) returned export.entries
+          and ((path == options.held?.path() and is_held_csv(bytes, list, export))
+            or (path == options.out.path()
+              and bytes == export.file
+              and is_held_saved(options, list, export)))
+      }
+    }
+  }
+}
+
+spec fn is_held_csv(bytes: [u8], list: CustomerList, export: Export) -> Bool {
+  any held.text(listed, exported) returned text {
+    listed == list and exported == export and bytes == text.bytes
+  }
+}
+
+spec fn is_held_saved(options: Options, list: CustomerList, export: Export) -> Bool {
+  if options.held is some(file) {
+    any io.save(path, bytes, _) returned _ {
+      path == file.path() and is_held_csv(bytes, list, export)
     }
   }
 }
@@ -33,12 +55,14 @@ claim before customers.parse(text, _) {
   }
 }
 
-// The file goes to OUT, and never over CUSTOMERS or where the report goes.
+// Nothing is saved over CUSTOMERS or where the report goes, and HELD isn't OUT.
 claim before io.save(path, _, _) {
   any cli.read<Options>(_, _, _, _, _) returned options {
-    path == options.out.path()
-      and io.is_same_file(options.customers.path(), path) returned false
+    io.is_same_file(options.customers.path(), path) returned false
       and is_where_report_goes(path) returned false
+      and if options.held is some(file) {
+        is_same_output(file.path(), options.out.path()) returned false
+      }
   }
 }
 
@@ -51,16 +75,26 @@ claim before io.write_stdout(printed) {
   }
 }
 
-claim never uses files except [io.read_text, io.is_same_file, io.stat, io.save]
+claim never uses files except [
+  io.read_text,
+  io.is_same_file,
+  io.is_within,
+  io.stat,
+  file_details.resolve_link,
+  io.save,
+]
 
 // Writes customers as fixed-width records for the mailing house, and reports who was held back and
 // where the old writer would have differed.
 data Options {
   customers: cli.File,  // a CSV file, with a header row
   out: cli.File,        // the file to write
+  held: cli.File?,      // save those who are held back as a CSV, for correcting
 }
 
-Options is cli.Cli { customers as "CUSTOMERS", out as "OUT" }
+Options is cli.Cli {
+  customers as "CUSTOMERS", out as "OUT", held as "--held HELD"
+}
 
 table Exit       | code: u8 {
   all_sent       | 0
@@ -72,9 +106,9 @@ table Exit       | code: u8 {
 
 data Failure { exit: Exit, message: LogLine }
 
-fn read_customers(path: Path) -> CustomerList {
+fn read_customers(path: Path, keep_ignored: Bool) -> CustomerList {
   text = io.read_text(path) catch e { fail Failure { exit: :bad_input, message: "{e}" } }
-  customers.parse(text) catch e {
+  customers.parse(text, keep_ignored) catch e {
     fail match e {
       csv.ParseError(problem) => Failure {
         exit: :bad_input,
@@ -94,11 +128,34 @@ fn is_where_report_goes(path: Path) -> Bool {
   stdout.kind != :char_device and io.is_same_file(path, "/dev/stdout")
 }
 
-// Says what else OUT is being used for, if anything.
-fn clash_with_out(options: Options) -> LogLine? {
+// Says whether saving to one would replace what was saved to the other, which needn't exist yet.
+fn is_same_output(first: Path, second: Path) -> Bool {
+  if (io.stat(first) else io.stat(second)) is some(stat) {
+    return stat.kind != :char_device and io.is_same_file(first, second)
+  }
+
+  // A save follows a link even to a missing file, which io.is_within doesn't.
+  first_target = file_details.resolve_link(first)
+  second_target = file_details.resolve_link(second)
+  io.is_within(first_target, second_target) and io.is_within(second_target, first_target)
+}
+
+// Says what else an output is being used for, if anything.
+fn find_clash(options: Options) -> LogLine? {
   out = options.out.path()
   if io.is_same_file(options.customers.path(), out) { return "OUT would overwrite CUSTOMERS" }
   if is_where_report_goes(out) { return "OUT can't be standard output, where the report goes" }
+
+  held_path = try options.held?.path()
+  if io.is_same_file(options.customers.path(), held_path) {
+    return "HELD would overwrite CUSTOMERS"
+  }
+
+  if is_where_report_goes(held_path) {
+    return "HELD can't be standard output, where the report goes"
+  }
+
+  if is_same_output(held_path, out) { return "HELD and OUT are the same file" }
   none
 }
 
@@ -129,6 +186,10 @@ fn prepare(list: CustomerList) -> (Export, Text) {
   }
 }
 
+fn save(path: Path, bytes: [u8]) {
+  io.save(path, bytes) catch e { fail Failure { exit: :output_failed, message: "{e}" } }
+}
+
 fn run(options: Options) -> Exit {
   claim if succeeds { io.save returned _ and io.write_stdout returned _ }
   claim if succeeds {
@@ -142,14 +203,13 @@ fn run(options: Options) -> Exit {
     }
   }
 
-  list = read_customers(options.customers.path())
-  clash = clash_with_out(options) catch e { fail Failure { exit: :output_failed, message: "{e}" } }
+  list = read_customers(options.customers.path(), keep_ignored: options.held is not none)
+  clash = find_clash(options) catch e { fail Failure { exit: :output_failed, message: "{e}" } }
   if clash is some(message) { fail Failure { exit: :bad_input, message } }
 
   (export, report_text) = prepare(list)
-  io.save(options.out.path(), export.file) catch e {
-    fail Failure { exit: :output_failed, message: "{e}" }
-  }
+  if options.held is some(file) { save(file.path(), held.text(list, export)) }
+  save(options.out.path(), export.file)
 
   io.write_stdout(report_text) catch e {
     fail Failure {

@@ -1,6 +1,7 @@
 // These tests run the real main, and the real C module, on a simulated machine.
 import server/scenarios {
-  CommandResult, check_all_or_nothing, read_file, run_command, start_command, write_file,
+  CommandResult, check_all_or_nothing, read_file, read_file_bytes, run_command, start_command,
+  write_file,
 }
 import ./legacy { Damaged, Legacy, TooManyRecords }
 
@@ -331,4 +332,120 @@ test "wrong arguments leave the earlier file alone" with scenarios {
 
 test "whatever fails, the file is the earlier one or the whole new one" with scenarios {
   with_customers(header + ann, () => check_all_or_nothing("in out"))
+}
+
+// Ann can be sent. Bo has the same id and no postcode, and Cy's id is too long.
+const trial = """
+  id,name,street,city,postcode,phone
+  7,Ann Lee,1 High St,Leeds,LS1 4AP,0113 496 0000
+  7,Bo Day,"Flat 2
+  9 Mill Lane",York,,01904 496000
+  123456789,"Fox, Cy",3 High St,Bath,BA1 1AA,
+
+  """
+
+const trial_held = """
+  \u{feff}list_line,list_id,problem,id,name,street,city,postcode,street2,company,note,phone
+  3,7,"postcode is required, but blank",7,Bo Day,Flat 2 9 Mill Lane,York,,,,,01904 496000
+  5,123456789,"the id is over 8 bytes, and can't continue",123456789,"Fox, Cy",3 High St,Bath,BA1 1AA,,,,
+
+  """
+
+test "--held saves those who are held back, and changes neither the file nor the report"
+    with scenarios {
+  with_customers(trial, () => {
+    stdout = """
+      line 3, id "7": HELD BACK: postcode is required, but blank
+        the old writer skipped this customer too
+
+      line 5, id "123456789": HELD BACK: the id is over 8 bytes, and can't continue
+        the old writer sent this customer
+        id: "123456789"
+          old: "12345678"
+
+      Ignored column: "phone"
+      Sent: 1, of whom 0 with an optional field shortened
+      Held back: 2
+      Customers on whom the writers differ: 1
+      Trailer's count: 1 (old writer: 2)
+
+      """
+    expect run_command("in out --held held") == CommandResult { exit_code: 1, stdout }
+    expect read_file_bytes("held") == trial_held.bytes
+    expect run_command("in plain") == CommandResult { exit_code: 1, stdout }
+    expect read_file("out") == read_file("plain")
+  })
+}
+
+test "HELD is itself a list of customers" with scenarios {
+  with_customers(trial_held, () => {
+    stdout = """
+      line 2, id "7": HELD BACK: postcode is required, but blank
+        the old writer skipped this customer too
+
+      line 3, id "123456789": HELD BACK: the id is over 8 bytes, and can't continue
+        the old writer sent this customer
+        id: "123456789"
+          old: "12345678"
+
+      Ignored column: "list_line"
+      Ignored column: "list_id"
+      Ignored column: "problem"
+      Ignored column: "phone"
+      Sent: 0, of whom 0 with an optional field shortened
+      Held back: 2
+      Customers on whom the writers differ: 1
+      Trailer's count: 0 (old writer: 1)
+
+      """
+    expect run_command("in out") == CommandResult { exit_code: 1, stdout }
+  })
+}
+
+test "HELD can't be CUSTOMERS or OUT, even an OUT that doesn't exist yet" with scenarios {
+  with_customers(trial, () => {
+    expect_refusal("in out --held ./in", 2, "HELD would overwrite CUSTOMERS")
+    expect_refusal("in out --held ./out", 2, "HELD and OUT are the same file")
+    expect_refusal("in new --held ./new", 2, "HELD and OUT are the same file")
+    expect read_file("in") == trial and read_file("new") is none
+  })
+}
+
+test "if HELD can't be saved, OUT is left as it was" with scenarios {
+  with_customers(trial, () => {
+    expect_refusal("in out --held absent/held", 3, `"absent/held": no such file or folder`)
+  })
+}
+
+test "HELD is saved before OUT" with scenarios {
+  with_customers(trial, () => {
+    expect_refusal("in absent/out --held held", 3, `"absent/out": no such file or folder`)
+    expect read_file("held") == trial_held
+  })
+}
+
+test "HELD isn't saved by a run that's refused or fails a check" with scenarios {
+  with_customers(header + ann, () => {
+    Legacy.write.answer_next(TooManyRecords {})
+    expect run_command("in out --held held").exit_code == 2
+    Legacy.read.answer_next([])
+    expect run_command("in out --held held").exit_code == 4
+    expect read_file("held") is none and read_file("out") == "earlier"
+  })
+}
+
+test "whatever fails, HELD is whole, and OUT is never newer than it" with scenarios {
+  with_customers(trial, () => {
+    write_file("held", "earlier")
+    _ = run_command("in expected")
+    var exit_code = 0
+    simulate(() => { exit_code = run_command("in out --held held").exit_code })
+
+    if read_file("out") == "earlier" {
+      expect read_file("held") == "earlier" or read_file("held") == trial_held
+      expect exit_code > 1
+    } else {
+      expect read_file("out") == read_file("expected") and read_file("held") == trial_held
+    }
+  })
 }
