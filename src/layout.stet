@@ -194,6 +194,13 @@ pub fn Layout.of(cells: [Text; field_count]) -> Layout {
   Layout.sharing(splits)
 }
 
+pub fn is_held_back(cells: [Text; field_count]) -> Bool {
+  claim result == not can_be_sent(cells)
+
+  _ = Layout.of(cells) catch _ { return true }
+  false
+}
+
 // The only overlong value that a customer without continuations can have is a company or note that
 // no continuation would help, because its next character is too wide for one.
 pub proof fn overflow_is_continued_if_it_can_be(layout: Layout, field: Field) {

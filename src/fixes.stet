@@ -1,0 +1,87 @@
+// Reads FIXES, the office's corrections to the customers who were held back.
+import csv
+import ./customers { Customer }
+import ./fields { Field, cleaned, field_count, value_of }
+import ./layout { can_be_sent, is_held_back }
+import ./sheet
+
+// A row of FIXES, as typed.
+pub data Fix { list_line: Text, list_id: Text, cells: [Text; field_count] }
+
+// Each row, by the position in CUSTOMERS of the customer whom it names.
+pub type Fixes = Map<Size, Fix>
+
+pub table Fault | message: LogLine {
+  no_customer   | "has a list_line on which no customer begins"
+  wrong_id      | "has a list_id that isn't the id of the customer at its list_line"
+  not_held_back | "names a customer who isn't held back"
+  repeated      | "names the same customer as an earlier row"
+}
+
+// The line is the one in FIXES on which the row begins.
+pub data BadFix { line: Size, fault: Fault }
+
+BadFix is Shown {
+  fn text(self) -> LogLine { "the row that begins on line {@line} {@fault.message}" }
+}
+
+// The row has this customer's line and id, and they would be held back without it.
+pub spec fn may_correct(fix: Fix, customer: Customer) -> Bool {
+  value_of(fix.list_line).parse_digits(10) == customer.line
+    and value_of(fix.list_id) == value_of(customer.cells[0])
+    and not can_be_sent(customer.cells)
+}
+
+// `listed` is in order of line.
+fn find_customer(listed: [Customer], list_line: Str) -> Size? {
+  line = try cleaned(list_line).parse_digits(10)
+  index = listed.partition_point(customer => customer.line < line)
+  if listed.get(index)?.line == line { index } else { none }
+}
+
+// Fails with a Fault if the row is refused.
+fn add_fix(edit fixes: Fixes, take fix: Fix, listed: [Customer]) {
+  index = find_customer(listed, fix.list_line) else fail Fault.no_customer
+  cells = listed[index].cells
+  if cleaned(fix.list_id) != cleaned(cells[Int(Field.id)]) { fail Fault.wrong_id }
+  if not is_held_back(cells) { fail Fault.not_held_back }
+  if fixes.has(index) { fail Fault.repeated }
+  fixes[index] = fix
+}
+
+fn column_of(names: [Text], name: Str) -> Size {
+  names.find(name) else panic("the header has every required column")
+}
+
+// Each row is judged as it's read, so the first bad one is named, whatever is wrong with it.
+fn read_rows(edit reader: csv.Reader, text: Str, listed: [Customer]) -> Fixes {
+  required: List<Text> = ["list_line", "list_id"] + Field.all.map(field => Text(field.name))
+  names = sheet.read_header(edit reader, text, required)
+  line_column = column_of(names, "list_line")
+  id_column = column_of(names, "list_id")
+  columns = sheet.field_columns(names)
+  var fixes = Map<Size, Fix>()
+  while sheet.next_row(edit reader, text, names.size) {
+    fix = Fix {
+      list_line: reader.row[line_column],
+      list_id: reader.row[id_column],
+      cells: sheet.field_cells(reader.row, columns),
+    }
+
+    add_fix(edit fixes, fix, listed) catch fault { fail BadFix { line: reader.line, fault } }
+  }
+
+  fixes
+}
+
+pub fn parse(text: Str, listed: [Customer]) -> Fixes {
+  claim if succeeds {
+    every index, fix in result { index < listed.size and may_correct(fix, listed[index]) }
+  }
+
+  var reader = csv.reader(text, ',')
+  read_rows(edit reader, text, listed) catch csv.ParseError(malformed) {
+    // The library gives the line of the fault, which may be further down the row.
+    fail csv.ParseError { ..malformed, line: reader.line }
+  }
+}
