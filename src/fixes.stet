@@ -85,3 +85,31 @@ pub fn parse(text: Str, listed: [Customer]) -> Fixes {
     fail csv.ParseError { ..malformed, line: reader.line }
   }
 }
+
+// Every customer, and how many of them had a field changed.
+pub data Corrected { customers: List<Customer>, count: Size }
+
+// Only the named customers change, and only in their eight fields.
+pub spec fn is_corrected(customers: [Customer], listed: [Customer], fixes: Fixes) -> Bool {
+  customers.size == listed.size and every index, customer in listed {
+    customers[index]
+      == if fixes.get(index) is some(fix) {
+        Customer { ..customer, cells: fix.cells }
+      } else {
+        customer
+      }
+  }
+}
+
+pub fn apply(fixes: Fixes, listed: [Customer]) -> Corrected {
+  claim is_corrected(result.customers, listed, fixes)
+
+  var customers = copy listed
+  for index, fix in fixes { customers[index].cells = fix.cells }
+  count = fixes.count((index, fix) => changes_a_value(fix, listed[index]))
+  Corrected { customers, count }
+}
+
+fn changes_a_value(fix: Fix, customer: Customer) -> Bool {
+  fix.cells.map(cell => cleaned(cell)) != customer.cells.map(cell => cleaned(cell))
+}

@@ -99,3 +99,18 @@ test "the first bad row is named by the line on which it begins, whatever is wro
   expect refusal_of(start).contains("line 5")
   expect refusal_of(start + each(bad_rows)).contains("line 5")
 }
+
+test "a row replaces all eight fields, and a blank cell blanks one" {
+  listed = customers.parse(list_text).customers
+  corrected = apply(fixes_for("{header}\n3,7,9,,A,B,C,D,E,F"), listed).customers
+  expect corrected[1] == Customer { line: 3, cells: ["9", "", "A", "B", "C", "D", "E", "F"] }
+  expect corrected[0] == listed[0] and corrected[2..] == listed[2..]
+}
+
+test "a customer counts as corrected just if a field differs once it's cleaned" {
+  listed = customers.parse(list_text).customers
+  var cells: List<Text> = ["7", "Bo", "Flat 2 9 Mill Lane", "York", "", "", "", ""]
+  (added, count) = each((" \t", 0), ("x", 1))
+  cells[each(0..8)].add(added)
+  expect apply(fixes_for("{header}\n3,7,{cells.join(",")}"), listed).count == count
+}

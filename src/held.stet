@@ -1,13 +1,16 @@
 // Writes HELD, a CSV of the customers who are held back, for the office to correct.
 import csv
-import ./customers { CustomerList }
+import ./customers { Customer, CustomerList }
 import ./exporting { Export }
 import ./fields { Field, cleaned }
+import ./layout { is_held_back }
 import ./report
 import ./sheet { byte_order_mark }
 
-pub fn text(list: CustomerList, export: Export) -> Text {
-  require export.outcomes.size == list.customers.size
+// There's a row for everyone whom the list alone would hold back. It shows them as they are in
+// `current`, which is the list with any corrections, and is what was exported.
+pub fn text(list: CustomerList, current: [Customer], export: Export) -> Text {
+  require export.outcomes.size == current.size == list.customers.size
 
   // An ignored column is left out if it would be read back as one of HELD's own.
   var titles: List<Text> = ["list_line", "list_id", "problem"]
@@ -21,11 +24,12 @@ pub fn text(list: CustomerList, export: Export) -> Text {
   var writer = csv.Writer.for_programs(',', line_ending: :lf)
   writer.write_row(titles)
   for index, customer in list.customers {
-    :held(hold) = export.outcomes[index] else continue
+    if not is_held_back(customer.cells) { continue }
+    problem: Text = if export.outcomes[index] is :held(hold) { report.explain(hold) } else { "" }
     writer.write_cell("{customer.line}")
     writer.write_cell(cleaned(customer.cells[Int(Field.id)]))
-    writer.write_cell(report.explain(hold))
-    for cell in customer.cells { writer.write_cell(cleaned(cell)) }
+    writer.write_cell(problem)
+    for cell in current[index].cells { writer.write_cell(cleaned(cell)) }
     for column in shown_columns { writer.write_cell(cleaned(customer.ignored_cells[column])) }
     writer.end_row()
   }

@@ -5,7 +5,7 @@ const own_titles = "list_line,list_id,problem,id,name,street,city,postcode,stree
 
 fn held_for(input: Str) -> Text {
   list = customers.parse(input, keep_ignored: true)
-  text(list, Export.of(list.customers))
+  text(list, list.customers, Export.of(list.customers))
 }
 
 test "with nobody held back, there's just the mark and the header" {
@@ -50,4 +50,12 @@ test "an ignored column named like one of HELD's own is left out, and any other 
     2,7,"postcode is required, but blank",7,Bo,2 Low St,York,,,,,a,c,d
 
     """
+}
+
+test "a corrected customer keeps their row and list_id, with any problem that they have now" {
+  list = customers.parse("{header},phone\n7,Bo,2 Low St,York,,01904\n", keep_ignored: true)
+  (city, problem) = each(("Ely", ""), ("", `"city is required, but blank"`))
+  current = [Customer { ..list.customers[0], cells: ["8", " Bo\t", "A", city, "B", "C", "D", "E"] }]
+  expect text(list, current, Export.of(current)).lines()[1..]
+    == ["2,7,{problem},8,Bo,A,{city},B,C,D,E,01904"]
 }

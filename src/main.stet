@@ -33,7 +33,7 @@ claim before io.save(path, bytes, _) {
 }
 
 spec fn is_held_csv(bytes: [u8], list: CustomerList, export: Export) -> Bool {
-  any held.text(listed, exported) returned text {
+  any held.text(listed, _, exported) returned text {
     listed == list and exported == export and bytes == text.bytes
   }
 }
@@ -68,7 +68,7 @@ claim before io.save(path, _, _) {
 
 // The only report is that of the file that was saved.
 claim before io.write_stdout(printed) {
-  any report.text(export, differences, _) returned text {
+  any report.text(export, differences, _, _) returned text {
     printed == text.bytes
       and comparison.compare(_, export) returned differences
       and io.save(_, export.file, _) returned _
@@ -208,7 +208,7 @@ fn run(options: Options) -> Exit {
   if clash is some(message) { fail Failure { exit: :bad_input, message } }
 
   (export, report_text) = prepare(list)
-  if options.held is some(file) { save(file.path(), held.text(list, export)) }
+  if options.held is some(file) { save(file.path(), held.text(list, list.customers, export)) }
   save(options.out.path(), export.file)
 
   io.write_stdout(report_text) catch e {

@@ -6,10 +6,16 @@ import ./exporting { Export }
 import ./fields { Field }
 import ./layout { Hold, max_continuations }
 
-pub fn text(export: Export, comparison: Comparison, ignored_columns: [Text]) -> Text {
+pub fn text(
+  export: Export,
+  comparison: Comparison,
+  ignored_columns: [Text],
+  corrected_count: Size? = none,
+) -> Text {
   var report = ""
   for finding in comparison.findings { report.add(describe(finding) + "\n") }
   for name in ignored_columns { report.add("Ignored column: {quoted(name)}\n") }
+  if corrected_count is some(count) { report.add("Corrected: {count}\n") }
 
   shortened = comparison.findings.count(finding => finding.overflows.any(is_shortened))
   differing = comparison.findings.count(finding => finding.writers_differ)
