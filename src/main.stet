@@ -1,47 +1,64 @@
-// customer-export CUSTOMERS OUT [--held HELD]
+// customer-export CUSTOMERS OUT [--held HELD] [--fixes FIXES]
 import cli
 import csv
 import file_details
 import io
 import system
 import ./comparison { Incompatible }
-import ./customers { CustomerList }
+import ./customers { Customer, CustomerList }
 import ./exporting { Export, Misread }
+import ./fixes { BadFix, Corrected, is_corrected }
 import ./held
 import ./layout { can_be_sent }
 import ./legacy { Damaged, Legacy, TooManyRecords }
 import ./report
 import ./sheet { MissingColumn, SecondHeader, StrayQuote }
 
-// Nothing is saved but the export of the customers who were read, and the CSV of those whom it
-// holds back. That's once the old reader has read it back and it has been compared with the old
-// writer's file of those same customers. The export goes to OUT, after the CSV has gone to HELD.
+// Nothing is saved but the export of the customers who were read, with any corrections, and the CSV
+// of those held back. That's once the old reader has read it back and it has been compared with the
+// old writer's file of those same customers. The export goes to OUT, after the CSV has gone to
+// HELD.
 claim before io.save(path, bytes, _) {
   any cli.read<Options>(_, _, _, _, _) returned options {
     any customers.parse(_, _) returned list {
-      any comparison.compare(compared, export) returned _ {
-        compared == list.customers
-          and export.is_for(list.customers)
+      any comparison.compare(current, export) returned _ {
+        is_list_with_fixes(current, list, options)
+          and export.is_for(current)
           and Legacy.read(export.file) returned export.entries
-          and ((path == options.held?.path() and is_held_csv(bytes, list, export))
+          and ((path == options.held?.path() and is_held_csv(bytes, list, current, export))
             or (path == options.out.path()
               and bytes == export.file
-              and is_held_saved(options, list, export)))
+              and is_held_saved(options, list, current, export)))
       }
     }
   }
 }
 
-spec fn is_held_csv(bytes: [u8], list: CustomerList, export: Export) -> Bool {
-  any held.text(listed, _, exported) returned text {
-    listed == list and exported == export and bytes == text.bytes
+spec fn is_list_with_fixes(current: [Customer], list: CustomerList, options: Options) -> Bool {
+  if options.fixes is none {
+    current == list.customers
+  } else {
+    any fixes.parse(_, listed) returned rows {
+      listed == list.customers and is_corrected(current, listed, rows)
+    }
   }
 }
 
-spec fn is_held_saved(options: Options, list: CustomerList, export: Export) -> Bool {
+spec fn is_held_csv(bytes: [u8], list: CustomerList, current: [Customer], export: Export) -> Bool {
+  any held.text(listed, shown, exported) returned text {
+    listed == list and shown == current and exported == export and bytes == text.bytes
+  }
+}
+
+spec fn is_held_saved(
+  options: Options,
+  list: CustomerList,
+  current: [Customer],
+  export: Export,
+) -> Bool {
   if options.held is some(file) {
     any io.save(path, bytes, _) returned _ {
-      path == file.path() and is_held_csv(bytes, list, export)
+      path == file.path() and is_held_csv(bytes, list, current, export)
     }
   }
 }
@@ -55,10 +72,20 @@ claim before customers.parse(text, _) {
   }
 }
 
-// Nothing is saved over CUSTOMERS or where the report goes, and HELD isn't OUT.
+// The corrections are those in FIXES.
+claim before fixes.parse(text, _) {
+  any cli.read<Options>(_, _, _, _, _) returned options {
+    any io.read_text(path, _) returned contents {
+      path == options.fixes?.path() and text == contents
+    }
+  }
+}
+
+// Nothing is saved over CUSTOMERS, FIXES or where the report goes, and HELD isn't OUT.
 claim before io.save(path, _, _) {
   any cli.read<Options>(_, _, _, _, _) returned options {
     io.is_same_file(options.customers.path(), path) returned false
+      and (if options.fixes is some(file) { io.is_same_file(file.path(), path) returned false })
       and is_where_report_goes(path) returned false
       and if options.held is some(file) {
         is_same_output(file.path(), options.out.path()) returned false
@@ -90,10 +117,11 @@ data Options {
   customers: cli.File,  // a CSV file, with a header row
   out: cli.File,        // the file to write
   held: cli.File?,      // save those who are held back as a CSV, for correcting
+  fixes: cli.File?,     // read such a CSV back, and use its corrections
 }
 
 Options is cli.Cli {
-  customers as "CUSTOMERS", out as "OUT", held as "--held HELD"
+  customers as "CUSTOMERS", out as "OUT", held as "--held HELD", fixes as "--fixes FIXES"
 }
 
 table Exit       | code: u8 {
@@ -121,6 +149,15 @@ fn read_customers(path: Path, keep_ignored: Bool) -> CustomerList {
   }
 }
 
+fn read_fixes(path: Path, listed: [Customer]) -> Corrected {
+  text = io.read_text(path) catch e { fail Failure { exit: :bad_input, message: "{e}" } }
+  rows = fixes.parse(text, listed) catch e {
+    fail Failure { exit: :bad_input, message: "{path}: {system.unquoted_line("{e}")}" }
+  }
+
+  fixes.apply(rows, listed)
+}
+
 // Saving there would mix the report into the file, or replace the file that's collecting it. A
 // terminal or /dev/null keeps neither, so it may take both.
 fn is_where_report_goes(path: Path) -> Bool {
@@ -141,20 +178,25 @@ fn is_same_output(first: Path, second: Path) -> Bool {
 }
 
 // Says what else an output is being used for, if anything.
+fn clash_with(name: LogLine, output: Path, options: Options) -> LogLine? {
+  if io.is_same_file(options.customers.path(), output) { return "{name} would overwrite CUSTOMERS" }
+  if options.fixes is some(file) and io.is_same_file(file.path(), output) {
+    return "{name} would overwrite FIXES"
+  }
+
+  if is_where_report_goes(output) {
+    return "{name} can't be standard output, where the report goes"
+  }
+
+  none
+}
+
 fn find_clash(options: Options) -> LogLine? {
   out = options.out.path()
-  if io.is_same_file(options.customers.path(), out) { return "OUT would overwrite CUSTOMERS" }
-  if is_where_report_goes(out) { return "OUT can't be standard output, where the report goes" }
+  if clash_with("OUT", out, options) is some(clash) { return clash }
 
   held_path = try options.held?.path()
-  if io.is_same_file(options.customers.path(), held_path) {
-    return "HELD would overwrite CUSTOMERS"
-  }
-
-  if is_where_report_goes(held_path) {
-    return "HELD can't be standard output, where the report goes"
-  }
-
+  if clash_with("HELD", held_path, options) is some(clash) { return clash }
   if is_same_output(held_path, out) { return "HELD and OUT are the same file" }
   none
 }
@@ -164,11 +206,11 @@ fn check_failure(problem: LogLine) -> Failure {
 }
 
 // Returns an export that has passed every check, and its report.
-fn prepare(list: CustomerList) -> (Export, Text) {
+fn prepare(current: [Customer], ignored_columns: [Text], corrected_count: Size?) -> (Export, Text) {
   {
-    export = Export.of(list.customers)
-    differences = comparison.compare(list.customers, export)
-    text = report.text(export, differences, list.ignored_columns)
+    export = Export.of(current)
+    differences = comparison.compare(current, export)
+    text = report.text(export, differences, ignored_columns, corrected_count)
     (export, text)
   } catch e {
     fail match e {
@@ -194,21 +236,31 @@ fn run(options: Options) -> Exit {
   claim if succeeds { io.save returned _ and io.write_stdout returned _ }
   claim if succeeds {
     any customers.parse(_, _) returned list {
-      result
-        == if every customer in list.customers { can_be_sent(customer.cells) } {
-          Exit.all_sent
-        } else {
-          Exit.some_held_back
-        }
+      any comparison.compare(current, _) returned _ {
+        is_list_with_fixes(current, list, options)
+          and result
+            == if every customer in current { can_be_sent(customer.cells) } {
+              Exit.all_sent
+            } else {
+              Exit.some_held_back
+            }
+      }
     }
   }
 
   list = read_customers(options.customers.path(), keep_ignored: options.held is not none)
+  corrected: Corrected? = if options.fixes is some(file) {
+    read_fixes(file.path(), list.customers)
+  } else {
+    none
+  }
+
   clash = find_clash(options) catch e { fail Failure { exit: :output_failed, message: "{e}" } }
   if clash is some(message) { fail Failure { exit: :bad_input, message } }
 
-  (export, report_text) = prepare(list)
-  if options.held is some(file) { save(file.path(), held.text(list, list.customers, export)) }
+  current = if corrected is some(fixed) { fixed.customers[..] } else { list.customers[..] }
+  (export, report_text) = prepare(current, list.ignored_columns, corrected?.count)
+  if options.held is some(file) { save(file.path(), held.text(list, current, export)) }
   save(options.out.path(), export.file)
 
   io.write_stdout(report_text) catch e {

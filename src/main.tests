@@ -449,3 +449,121 @@ test "whatever fails, HELD is whole, and OUT is never newer than it" with scenar
     }
   })
 }
+
+const fixes_header = "list_line,list_id,id,name,street,city,postcode,street2,company,note\n"
+const fix_for_cy = "5,123456789,9,\"Fox, Cy\",3 High St,Bath,BA1 1AA,,,\n"
+
+test "one round's corrections are sent, and carry into the next round's HELD" with scenarios {
+  with_customers(trial, () => {
+    fix_for_bo = "3,7,7,Bo Day,9 Mill Lane,York,YO1 7HH,{flat},,\n"
+    write_file("fixes", fixes_header + fix_for_cy.replace("Bath", "") + fix_for_bo)
+    stdout = """
+      line 3, id "7": sent
+        street2: "Wellington Court Apartment 214"
+          old: "Wellington Court Apa"
+          new: whole
+
+      line 5, id "9": HELD BACK: city is required, but blank
+        the old writer skipped this customer too
+
+      Ignored column: "phone"
+      Corrected: 2
+      Sent: 2, of whom 0 with an optional field shortened
+      Held back: 1
+      Customers on whom the writers differ: 1
+      Trailer's count: 3 (old writer: 2)
+
+      """
+    expect run_command("in out --fixes fixes --held again")
+      == CommandResult { exit_code: 1, stdout }
+    expect read_file("again") == """
+      \u{feff}list_line,list_id,problem,id,name,street,city,postcode,street2,company,note,phone
+      3,7,,7,Bo Day,9 Mill Lane,York,YO1 7HH,{flat},,,01904 496000
+      5,123456789,"city is required, but blank",9,"Fox, Cy",3 High St,,BA1 1AA,,,,
+
+      """
+    expect run_command("in second --fixes again") == CommandResult { exit_code: 1, stdout }
+    expect read_file("second") == read_file("out")
+  })
+}
+
+test "once everyone is corrected, the file is complete and in the list's order" with scenarios {
+  with_customers(trial, () => {
+    write_file(
+      "fixes",
+      """
+        ID,Name,Street,City,Postcode,Street2,Company,Note,List_Line,List_ID,rang on
+        9,"Fox, Cy",3 High St,Bath,BA1 1AA,,,, 5 ,123456789,Monday
+        7,Bo Day,9 Mill Lane,York,YO1 7HH,Flat 2,,,3,7,Tuesday
+
+        """,
+    )
+    stdout = """
+      Ignored column: "phone"
+      Corrected: 2
+      Sent: 3, of whom 0 with an optional field shortened
+      Held back: 0
+      Customers on whom the writers differ: 0
+      Trailer's count: 3 (old writer: 3)
+
+      """
+    expect run_command("in out --fixes fixes") == CommandResult { stdout }
+    records = [
+      ann_record.replace("C1", "C7"),
+      "C7       Bo Day                        9 Mill Lane                   York                YO1 7HH   Flat 2",
+      "C9       Fox, Cy                       3 High St                     Bath                BA1 1AA",
+      "T000000003",
+    ]
+    expect read_file("out") == records.map(start => record(start)).join("")
+  })
+}
+
+test "FIXES that changes nothing is still counted in the report" with scenarios {
+  with_customers(trial, () => {
+    write_file("fixes", each(fixes_header, trial_held))
+    stdout = run_command("in plain").stdout.replace("Sent:", "Corrected: 0\nSent:")
+    expect run_command("in out --fixes fixes") == CommandResult { exit_code: 1, stdout }
+    expect read_file("out") == read_file("plain")
+  })
+}
+
+fn expect_bad_fixes(contents: [u8], cause: Str) {
+  write_file("fixes", contents)
+  expect_refusal("in out --fixes fixes --held held", 2, "\"fixes\": {cause}")
+  expect read_file("held") is none
+}
+
+test "a refusal of FIXES names the file, the cause and the row, and saves nothing" with scenarios {
+  with_customers(trial, () => {
+    expect_refusal("in out --fixes absent", 2, `"absent": no such file or folder`)
+    expect_bad_fixes([0xeb], "it isn't UTF-8 text")
+    expect_bad_fixes(trial, "the header has no column named list_line")
+    expect_bad_fixes(
+      fixes_header + fix_for_cy + "3,8,8,Di Gee,4 High St,York,YO1 7HH,,,\n",
+      "the row that begins on line 3 has a list_id that isn't the id of the customer at its list_line",
+    )
+    expect_bad_fixes(
+      fixes_header + "2,7,7,Bo Day,9 Mill Lane,York,YO1 7HH,Flat 2,,\n",
+      "the row that begins on line 2 names a customer who isn't held back",
+    )
+    expect_bad_fixes(
+      fixes_header + "4,7,7,Bo Day,9 Mill Lane,York,YO1 7HH,Flat 2,,\n",
+      "the row that begins on line 2 has a list_line on which no customer begins",
+    )
+    expect_bad_fixes(
+      fixes_header + fix_for_cy + fix_for_cy,
+      "the row that begins on line 3 names the same customer as an earlier row",
+    )
+    expect_bad_fixes(fixes_header + fixes_header, second_header(2))
+    expect_bad_fixes(fixes_header + "3,7,\"7\n", "a quote isn't closed, on line 2")
+  })
+}
+
+test "FIXES is never overwritten" with scenarios {
+  with_customers(trial, () => {
+    write_file("fixes", trial_held)
+    expect_refusal("in ./fixes --fixes fixes", 2, "OUT would overwrite FIXES")
+    expect_refusal("in out --fixes fixes --held ./fixes", 2, "HELD would overwrite FIXES")
+    expect read_file("fixes") == trial_held
+  })
+}

@@ -52,6 +52,14 @@ for name in in here/in in_link in_hard_link; do
   expect_refusal 'overwrite CUSTOMERS' in out --held "$name"
 done
 
+expect_exit 1 in /dev/null --held fixes
+ln -s fixes fixes_link
+ln fixes fixes_hard_link
+for name in fixes here/fixes fixes_link fixes_hard_link; do
+  expect_refusal 'HELD would overwrite FIXES' in out --fixes fixes --held "$name"
+  expect_refusal 'OUT would overwrite FIXES' in "$name" --fixes fixes
+done
+
 for name in report here/report /dev/stdout /dev/fd/1; do
   expect_refusal 'where the report goes' in out --held "$name"
 done
