@@ -3,6 +3,8 @@
 import ./comparison
 import ./customers
 import ./exporting { Export }
+import ./fixes
+import ./held
 import ./report
 
 const names = ["id", "name", "street", "city", "postcode", "street2", "company", "note"]
@@ -184,12 +186,16 @@ fn outline(text: Str) -> List<Text> {
   lines
 }
 
+fn quoted_row(cells: [Characters]) -> Text {
+  cells.map(cell => "\"{cell.join("")}\"").join(",") + "\n"
+}
+
 fn expect_same_as_model(rows: [List<Edit>]) {
   var input = names.join(",") + "\n", line = 2, model = Model {}
   for edits in rows {
     cells = cells_after(edits)
     model.add(line, cells.map(cell => value_of(cell)))
-    row = cells.map(cell => "\"{cell.join("")}\"").join(",") + "\n"
+    row = quoted_row(cells)
     input.add(row)
     line += row.count("\n")
   }
@@ -224,4 +230,71 @@ test "so they do with each character alone in each field, first in it, and at it
   }
 
   expect_same_as_model(rows)
+}
+
+// A customer, and the row that the office writes for them if they're held back.
+data Case { listed: List<Edit>, phone: Kind, fix: Change? }
+
+type Change = retype(List<Edit>) | amend(Edit) | unedited
+
+fn cells_with_fix(case: Case, change: Change) -> List<Characters> {
+  match change {
+    :retype(edits) => cells_after(edits)
+    :amend(last) => cells_after(case.listed.first_items(3) + [last])
+    :unedited => cells_after(case.listed).map(cell => value_of(cell))
+  }
+}
+
+// No generated value has a comma or a quote, but a problem may have a comma.
+fn held_row(line: Int, list_id: Str, report_text: Str, values: [Characters]) -> Text {
+  heading = report_text.lines().first_where(text => text.starts_with("line {line}, ")) else ""
+  words = heading.cut_text("HELD BACK: ").1 else ""
+  problem: Text = if words.has(',') { "\"{words}\"" } else { words }
+  "{line},{list_id},{problem},{values.map(value => value.join("")).join(",")}\n"
+}
+
+test "with corrections, so do the file, the report and HELD, which can be given back" (
+  cases: List<Case>,
+) {
+  var input = names.join(",") + ",Phone\n", fix_rows = "", line = 2, model = Model {}, changed = 0
+  var held_back = List<(Int, Text, List<Characters>)>()
+  for case in cases {
+    cells = cells_after(case.listed)
+    phone: Characters = [characters[case.phone]]
+    listed = cells.map(cell => value_of(cell))
+    var values = listed
+    if send(listed) is none {
+      if case.fix is some(change) {
+        typed = cells_with_fix(case, change)
+        fix_rows = "{line}," + quoted_row([cells[0]] + typed) + fix_rows
+        values = typed.map(cell => value_of(cell))
+        if values != listed { changed += 1 }
+      }
+
+      held_back.push((line, listed[0].join(""), values + [value_of(phone)]))
+    }
+
+    model.add(line, values)
+    row = quoted_row(cells + [phone])
+    input.add(row)
+    line += row.count("\n")
+  }
+
+  list = customers.parse(input, keep_ignored: true)
+  rows = fixes.parse("list_line,list_id,{names.join(",")}\n{fix_rows}", list.customers)
+  corrected = fixes.apply(rows, list.customers)
+  export = Export.of(corrected.customers)
+  expect export.file.utf8() == model.file()
+
+  differences = comparison.compare(corrected.customers, export)
+  report_text = report.text(export, differences, [], corrected.count)
+  expect outline(report_text) == model.report + ["Corrected: {changed}"] + model.totals()
+
+  held_text = held.text(list, corrected.customers, export)
+  expect held_text
+    == "\u{feff}list_line,list_id,problem,{names.join(",")},Phone\n"
+      + held_back.map(((at, id, values)) => held_row(at, id, report_text, values)).join("")
+
+  again = fixes.apply(fixes.parse(held_text, list.customers), list.customers)
+  expect again.count == changed and Export.of(again.customers).file == export.file
 }
