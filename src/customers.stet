@@ -36,7 +36,7 @@ pub fn parse(text: Str, keep_ignored: Bool = false) -> CustomerList {
 
   ignored_titles = kept_columns.map(column => reader.row[column])
   var customers = List<Customer>()
-  while sheet.next_row(edit reader, text, names.size) {
+  while sheet.next_row(edit reader, text, names.size, sheet.is_header) {
     customers.push(Customer {
       line: reader.line,
       cells: sheet.field_cells(reader.row, columns),

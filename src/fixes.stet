@@ -49,6 +49,19 @@ fn add_fix(edit fixes: Fixes, take fix: Fix, listed: [Customer]) {
   fixes[index] = fix
 }
 
+// HELD has to be accepted, but it cleans a customer's cells and puts them beside their corrections,
+// which can bring a header's names together. So the names that they already had don't count. The
+// others count once cleaned, since that's how the next HELD would have them.
+fn is_second_header(row: [Text], line_column: Size, listed: [Customer]) -> Bool {
+  values = row.map(cell => cleaned(cell))
+  if not sheet.is_header(values) { return false }
+
+  list_line = row.get(line_column) else return true
+  index = find_customer(listed, list_line) else return true
+  had = Set.of((listed[index].cells[..] + listed[index].ignored_cells).map(cell => cleaned(cell)))
+  sheet.is_header(values.map(value => if had.has(value) { Text("") } else { value }))
+}
+
 fn column_of(names: [Text], name: Str) -> Size {
   names.find(name) else panic("the header has every required column")
 }
@@ -61,7 +74,12 @@ fn read_rows(edit reader: csv.Reader, text: Str, listed: [Customer]) -> Fixes {
   id_column = column_of(names, "list_id")
   columns = sheet.field_columns(names)
   var fixes = Map<Size, Fix>()
-  while sheet.next_row(edit reader, text, names.size) {
+  while sheet.next_row(
+    edit reader,
+    text,
+    names.size,
+    row => is_second_header(row, line_column, listed),
+  ) {
     fix = Fix {
       list_line: reader.row[line_column],
       list_id: reader.row[id_column],
@@ -74,6 +92,7 @@ fn read_rows(edit reader: csv.Reader, text: Str, listed: [Customer]) -> Fixes {
   fixes
 }
 
+// `listed` has to have its ignored cells.
 pub fn parse(text: Str, listed: [Customer]) -> Fixes {
   claim if succeeds {
     every index, fix in result { index < listed.size and may_correct(fix, listed[index]) }

@@ -1,4 +1,5 @@
 import ./customers
+import ./fixes
 
 const header = "id,name,street,city,postcode"
 const own_titles = "list_line,list_id,problem,id,name,street,city,postcode,street2,company,note"
@@ -58,4 +59,51 @@ test "a corrected customer keeps their row and list_id, with any problem that th
   current = [Customer { ..list.customers[0], cells: ["8", " Bo\t", "A", city, "B", "C", "D", "E"] }]
   expect text(list, current, Export.of(current)).lines()[1..]
     == ["2,7,{problem},8,Bo,A,{city},B,C,D,E,01904"]
+}
+
+// Runs with these corrections, if they're accepted, and then with the HELD that this writes.
+fn expect_held_is_accepted(input: Str, fix_cells: [Text]) {
+  list = customers.parse(input, keep_ignored: true) catch _ { return }
+  list_id = quoted(list.customers[0].cells[..1])
+  fix_row: Text = if fix_cells.is_empty() { "" } else { "2,{list_id},,{quoted(fix_cells)}" }
+  rows = fixes.parse("{own_titles}\n{fix_row}", list.customers) catch _ { return }
+  current = fixes.apply(rows, list.customers).customers
+  export = Export.of(current)
+
+  again = fixes.parse(text(list, current, export), list.customers)
+  expect Export.of(fixes.apply(again, list.customers).customers).file == export.file
+}
+
+fn quoted(cells: [Text]) -> Text {
+  cells.map(cell => "\"{cell.replace("\"", "\"\"")}\"").join(",")
+}
+
+// Neither file has a second header, but HELD brings their cells together and cleans them.
+test "HELD is accepted back wherever the required fields' names were typed as values" {
+  var listed: List<Text> = List.filled(10, ""), fix_cells: List<Text> = List.filled(8, "")
+  hidden_by = each("", "\u{1}")
+  for i, name in header.split(',').list() {
+    typed: Text = if i == 0 { name + hidden_by } else { name }
+    match each(0..3) {
+      0 => listed[i] = typed
+      1 => listed[5 + i] = typed
+      else => fix_cells[i] = typed
+    }
+  }
+
+  input = "{header},a,b,c,d,e\n{quoted(listed)}\n"
+  expect_held_is_accepted(input, [])
+  expect_held_is_accepted(input, fix_cells)
+}
+
+test "it's accepted back whatever the titles and cells are" (
+  cells: [Text; 5],
+  ignored: List<(Text, Text)>,
+  fix_cells: [Text; 8],
+) {
+  titles = header.split(',').map(name => Text(name)) + ignored.map(column => column.0)
+  row = cells[..].map(cell => cell) + ignored.map(column => column.1)
+  input = "{quoted(titles)}\n{quoted(row)}\n"
+  expect_held_is_accepted(input, [])
+  expect_held_is_accepted(input, fix_cells)
 }

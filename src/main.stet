@@ -248,7 +248,8 @@ fn run(options: Options) -> Exit {
     }
   }
 
-  list = read_customers(options.customers.path(), keep_ignored: options.held is not none)
+  keep_ignored = options.held is not none or options.fixes is not none
+  list = read_customers(options.customers.path(), keep_ignored)
   corrected: Corrected? = if options.fixes is some(file) {
     read_fixes(file.path(), list.customers)
   } else {

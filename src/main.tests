@@ -567,3 +567,12 @@ test "FIXES is never overwritten" with scenarios {
     expect read_file("fixes") == trial_held
   })
 }
+
+test "HELD is accepted back even if it has a header's names on one row" with scenarios {
+  with_customers("id,name,street,city,postcode,kind\n7,Bo,2 Low St,York,,id\n", () => {
+    write_file("fixes", fixes_header + "2,7,7,name,street,city,postcode,,,\n")
+    expect run_command("in out --fixes fixes --held held").exit_code == 0
+    expect run_command("in second --fixes held").exit_code == 0
+    expect read_file("second") == read_file("out")
+  })
+}

@@ -89,7 +89,12 @@ pub fn read_header(
 
 // Reads a row after the header, and refuses it unless it's one customer. A wrong length is tested
 // last, since the other faults are likely causes of it.
-pub fn next_row(edit reader: csv.Reader, text: Str, column_count: Size) -> Bool {
+pub fn next_row(
+  edit reader: csv.Reader,
+  text: Str,
+  column_count: Size,
+  is_second_header: fn([Text]) -> Bool,
+) -> Bool {
   has_row = reader.next() catch malformed {
     if starts_another_list(text, reader.line) { fail SecondHeader { line: reader.line } }
     fail malformed
@@ -97,7 +102,7 @@ pub fn next_row(edit reader: csv.Reader, text: Str, column_count: Size) -> Bool 
 
   if not has_row { return false }
   line = reader.line
-  if is_header(reader.row) { fail SecondHeader { line } }
+  if is_second_header(reader.row) { fail SecondHeader { line } }
   if has_swallowed_a_line(reader.row, column_count) { fail StrayQuote { line } }
   if reader.row.size != column_count { fail csv.ParseError { line, kind: :wrong_cell_count } }
   true
