@@ -41,6 +41,10 @@ fn find_customer(listed: [Customer], list_line: Str) -> Size? {
 
 // Fails with a Fault if the row is refused.
 fn add_fix(edit fixes: Fixes, take fix: Fix, listed: [Customer]) {
+  // No row takes the place of an earlier one.
+  claim every index, earlier in old fixes { fixes.get(index) == earlier }
+  claim if succeeds { fixes.size == (old fixes).size + 1 }
+
   index = find_customer(listed, fix.list_line) else fail Fault.no_customer
   cells = listed[index].cells
   if cleaned(fix.list_id) != cleaned(cells[Int(Field.id)]) { fail Fault.wrong_id }
@@ -124,7 +128,13 @@ pub fn apply(fixes: Fixes, listed: [Customer]) -> Corrected {
   claim is_corrected(result.customers, listed, fixes)
 
   var customers = copy listed
-  for index, fix in fixes { customers[index].cells = fix.cells }
+  for index in 0..listed.size {
+    invariant customers.size == listed.size and customers[index..] == listed[index..]
+    invariant is_corrected(customers[..index], listed[..index], fixes)
+
+    if fixes.get(index) is some(fix) { customers[index].cells = fix.cells }
+  }
+
   count = fixes.count((index, fix) => changes_a_value(fix, listed[index]))
   Corrected { customers, count }
 }

@@ -3,14 +3,45 @@ import csv
 import ./customers { Customer, CustomerList }
 import ./exporting { Export }
 import ./fields { Field, cleaned }
-import ./layout { is_held_back }
+import ./layout { Hold, can_be_sent, is_held_back }
 import ./report
 import ./sheet { byte_order_mark }
 
-// There's a row for everyone whom the list alone would hold back. It shows them as they are in
-// `current`, which is the list with any corrections, and is what was exported.
+// A customer as the list has them, and with any corrections, and why they're still held.
+data Row { listed: read Customer, current: read Customer, hold: Hold? }
+
+fn rows(listed: [Customer], current: [Customer], export: Export) -> List<Row> {
+  proved require current.size == listed.size and export.is_for(current)
+
+  // There's a row for just those whom the list alone would hold back, in order.
+  claim are_rows_for(result, listed, current, listed.size)
+
+  var found = List<Row>()
+  for index, customer in listed {
+    invariant are_rows_for(found, listed, current, index)
+
+    if not is_held_back(customer.cells) { continue }
+    hold: Hold? = if export.outcomes[index] is :held(reason) { reason } else { none }
+    found.push(Row { listed: customer, current: current[index], hold })
+  }
+
+  found
+}
+
+spec fn are_rows_for(found: [Row], listed: [Customer], current: [Customer], count: Int) -> Bool {
+  require 0 <= count <= listed.size == current.size
+
+  held_back = range_list(0, count).filter(index => not can_be_sent(listed[index].cells))
+  found.size == held_back.size and every i, row in found {
+    row.listed == listed[held_back[i]]
+      and row.current == current[held_back[i]]
+      and (row.hold is none) == can_be_sent(row.current.cells)
+  }
+}
+
+// `current` is the list with any corrections.
 pub fn text(list: CustomerList, current: [Customer], export: Export) -> Text {
-  require export.outcomes.size == current.size == list.customers.size
+  proved require current.size == list.customers.size and export.is_for(current)
 
   // An ignored column is left out if it would be read back as one of HELD's own.
   var titles: List<Text> = ["list_line", "list_id", "problem"]
@@ -23,14 +54,12 @@ pub fn text(list: CustomerList, current: [Customer], export: Export) -> Text {
   titles.append(shown_columns.map(column => cleaned(list.ignored_titles[column])))
   var writer = csv.Writer.for_programs(',', line_ending: :lf)
   writer.write_row(titles)
-  for index, customer in list.customers {
-    if not is_held_back(customer.cells) { continue }
-    problem: Text = if export.outcomes[index] is :held(hold) { report.explain(hold) } else { "" }
-    writer.write_cell("{customer.line}")
-    writer.write_cell(cleaned(customer.cells[Int(Field.id)]))
-    writer.write_cell(problem)
-    for cell in current[index].cells { writer.write_cell(cleaned(cell)) }
-    for column in shown_columns { writer.write_cell(cleaned(customer.ignored_cells[column])) }
+  for row in rows(list.customers, current, export) {
+    writer.write_cell("{row.listed.line}")
+    writer.write_cell(cleaned(row.listed.cells[Int(Field.id)]))
+    writer.write_cell(if row.hold is some(hold) { report.explain(hold) } else { "" })
+    for cell in row.current.cells { writer.write_cell(cleaned(cell)) }
+    for column in shown_columns { writer.write_cell(cleaned(row.listed.ignored_cells[column])) }
     writer.end_row()
   }
 

@@ -14,22 +14,50 @@ import ./legacy { Damaged, Legacy, TooManyRecords }
 import ./report
 import ./sheet { MissingColumn, SecondHeader, StrayQuote }
 
-// Nothing is saved but the export of the customers who were read, with any corrections, and the CSV
-// of those held back. That's once the old reader has read it back and it has been compared with the
-// old writer's file of those same customers. The export goes to OUT, after the CSV has gone to
-// HELD.
+// Nothing is saved but an export that has been compared with the old writer's file, and the CSV of
+// those held back. The export goes to OUT, after the CSV has gone to HELD.
 claim before io.save(path, bytes, _) {
   any cli.read<Options>(_, _, _, _, _) returned options {
+    any comparison.compare(_, export) returned _ {
+      (path == options.held?.path() and is_held_csv(bytes))
+        or (path == options.out.path() and bytes == export.file and is_held_saved(options))
+    }
+  }
+}
+
+spec fn is_held_csv(bytes: [u8]) -> Bool {
+  any held.text(_, _, _) returned text { bytes == text.bytes }
+}
+
+spec fn is_held_saved(options: Options) -> Bool {
+  if options.held is some(file) {
+    any io.save(path, bytes, _) returned _ { path == file.path() and is_held_csv(bytes) }
+  }
+}
+
+// The CSV is made from the list that was read, and that same export.
+claim before held.text(list, current, export) {
+  customers.parse(_, _) returned list and comparison.compare(current, export) returned _
+}
+
+// The export is of the customers who were read, with any corrections, and the old reader has read
+// it back.
+claim before comparison.compare(current, export) {
+  any cli.read<Options>(_, _, _, _, _) returned options {
     any customers.parse(_, _) returned list {
-      any comparison.compare(current, export) returned _ {
-        is_list_with_fixes(current, list, options)
-          and export.is_for(current)
-          and Legacy.read(export.file) returned export.entries
-          and ((path == options.held?.path() and is_held_csv(bytes, list, current, export))
-            or (path == options.out.path()
-              and bytes == export.file
-              and is_held_saved(options, list, current, export)))
-      }
+      is_list_with_fixes(current, list, options)
+        and export.is_for(current)
+        and Legacy.read(export.file) returned export.entries
+    }
+  }
+}
+
+// A correction never replaces a good address, and never gets anyone held back who wasn't already.
+claim before comparison.compare(current, _) {
+  any customers.parse(_, _) returned list {
+    current.size == list.customers.size and every index, customer in list.customers {
+      current[index].line == customer.line
+        and if can_be_sent(customer.cells) { current[index] == customer }
     }
   }
 }
@@ -40,25 +68,6 @@ spec fn is_list_with_fixes(current: [Customer], list: CustomerList, options: Opt
   } else {
     any fixes.parse(_, listed) returned rows {
       listed == list.customers and is_corrected(current, listed, rows)
-    }
-  }
-}
-
-spec fn is_held_csv(bytes: [u8], list: CustomerList, current: [Customer], export: Export) -> Bool {
-  any held.text(listed, shown, exported) returned text {
-    listed == list and shown == current and exported == export and bytes == text.bytes
-  }
-}
-
-spec fn is_held_saved(
-  options: Options,
-  list: CustomerList,
-  current: [Customer],
-  export: Export,
-) -> Bool {
-  if options.held is some(file) {
-    any io.save(path, bytes, _) returned _ {
-      path == file.path() and is_held_csv(bytes, list, current, export)
     }
   }
 }
