@@ -23,3 +23,24 @@ test "$(awk 'length($0) != 179' customers.dat)" = ""
 
 # This fails if any record ends in half a character.
 iconv -f UTF-8 -t UTF-8 customers.dat > /dev/null
+
+# Those held back come out in HELD, and giving it back unedited changes nothing.
+code=0
+"$PROGRAM" customers.csv first.dat --held held.csv > first_report || code=$?
+test "$code" = 1
+cmp report first_report
+test "$(wc -l < held.csv)" -eq 2001
+code=0
+"$PROGRAM" customers.csv second.dat --fixes held.csv --held again.csv > report || code=$?
+test "$code" = 1
+cmp customers.dat second.dat
+cmp held.csv again.csv
+
+# Corrected, and in reverse order, they give the file that a corrected list would.
+shorten='s/Long Road[A-Za-z ]*/2 Long Road/'
+{ head -n 1 held.csv; tail -n +2 held.csv | sed "$shorten" | sort -rn; } > fixes.csv
+"$PROGRAM" customers.csv fixed.dat --fixes fixes.csv > report
+grep -qx 'Corrected: 2000' report
+sed "$shorten" customers.csv > corrected.csv
+"$PROGRAM" corrected.csv corrected.dat > report
+cmp corrected.dat fixed.dat
