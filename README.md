@@ -20,11 +20,46 @@ That needs a C compiler, and the program needs the folder main.foreign beside it
 |-|-|
 | 0 | The file is saved, with every customer. |
 | 1 | The file is saved, and some were held back, as in the example. |
-| 2 | The arguments or the CSV are wrong. Nothing is saved. |
-| 3 | The file couldn't be saved, or it was and the report couldn't be printed. |
+| 2 | The arguments or a CSV are wrong. Nothing is saved. |
+| 3 | A file couldn't be saved, or they were and the report couldn't be printed. |
 | 4 | A check against the old module failed. Nothing is saved. |
 
-All the customers are held in memory. A million took 6 seconds and 2.1 GB.
+All the customers are held in memory. A million took 6 seconds and 2.1 GB. Correcting every one of them
+took 9 seconds and 2.6 GB.
+
+## Correcting those who are held back
+    customer-export CUSTOMERS OUT [--held HELD] [--fixes FIXES]
+
+Save them with `--held`, edit that file in a spreadsheet, and give it back with `--fixes` and the same
+CUSTOMERS. OUT then has the corrected customers in their places among everyone else.
+
+    tmp/main examples/customers.csv tmp/customers.dat --held tmp/round1.csv
+    tmp/main examples/customers.csv tmp/customers.dat --fixes tmp/round1.csv --held tmp/round2.csv
+
+**HELD** has a row, in the list's order, for each customer whom CUSTOMERS alone would hold back. It's
+UTF-8 with a byte-order mark and LF line ends. Titles and cells are cleaned as values are, and never
+shortened. Have the spreadsheet open every column as text, or it may drop the zeros from `007`, or run
+a cell that begins with `=`.
+
+| Columns | Contents |
+|-|-|
+| `list_line`, `list_id` | The line on which the customer begins in CUSTOMERS, and their id there |
+| `problem` | Why they're held back, or blank if a correction now lets them be sent |
+| The eight fields | Their values with any corrections, so one round's work carries into the next |
+| The list's ignored columns | As CUSTOMERS has them, but for any that's named like a column above |
+
+**FIXES** is read by the same rules as CUSTOMERS, and needs `list_line`, `list_id` and all eight
+fields, once each. Other columns are ignored, and rows may be missing or in any order. A row replaces
+all eight fields of the customer who begins on its `list_line`, even the id, and a blank cell blanks
+the field. The run then goes as though CUSTOMERS had those values. The report keeps CUSTOMERS' line
+numbers, and gains `Corrected: N`, the number of customers who had a field changed, once cleaned.
+
+A row refuses the run if no customer begins on its `list_line`, if its `list_id` isn't that customer's
+id, if CUSTOMERS alone would send them, or if an earlier row names them. The message gives the line
+of FIXES on which the first bad row begins.
+
+Neither HELD nor OUT can be CUSTOMERS, FIXES, the other one or where the report goes, though outputs
+may share a terminal or /dev/null. HELD is saved first, and if it can't be, OUT is left as it was.
 
 ## The format
 The CSV is UTF-8, and its header names the columns. Optional ones may be left out. In order of
@@ -84,13 +119,20 @@ that character, where the old writer would cut into it, and is reported as short
   padded with spaces.
 - The report is made from a list of just those customers who were held back or have an overlong
   value.
-- The only file that's saved is the export of all the customers that were parsed from CUSTOMERS. It
-  goes to OUT, after the two checks below have run on that file and those customers.
+- A correction is accepted only if it has the line and id of a customer whom CUSTOMERS alone would
+  hold back, and it never takes an earlier one's place. It replaces that customer's eight cells and
+  nothing else, so everyone whom CUSTOMERS alone would send reaches the writers unchanged.
+- HELD is made from a list of just those whom CUSTOMERS alone would hold back, in order, each with
+  their corrections, and with a problem just if they're still held back.
+- Only two things are saved. OUT gets the export of all the customers that were parsed from
+  CUSTOMERS, with the corrections that were parsed from FIXES, and before that HELD gets its CSV.
+  Both come after the two checks below have run on that export and those customers.
 - A run succeeds only once the file is saved and its report printed, and it counts as "all sent"
   just when nobody was held back.
 
 **Where the proofs stop**
-- They start after the CSV is parsed, and say nothing about the C module or the report's words.
+- They start after the CSVs are parsed, and say nothing about the C module, the report's words or
+  HELD's text.
 - The Unicode library decides where characters start. If it's right, it's proved that no character
   is split and that no other way of cutting takes fewer pieces. That it's right is only tested.
 - They're about runs that don't panic or run out of memory, and don't show that the checks below
@@ -108,10 +150,16 @@ that character, where the old writer would cut into it, and is reported as short
 - Whole files and reports are compared with a slow model's, on generated CSVs with blank fields, ids
   of all lengths, control bytes, spaces around values and characters too wide for a continuation.
   That's what shows that the printed report names everyone who was held back or shortened.
+- So are runs with corrections, along with HELD and the count of those corrected. That's what shows
+  that a good correction is accepted, and that everyone else's records stay the same.
+- HELD, given back unedited, is accepted and gives the same OUT. That's tried on generated titles and
+  cells, and with the columns' names typed as values.
 - If every line is one customer with the right number of commas, stray quotes make nobody vanish.
   That's tried with every pair of them in small lists, and with generated runs of more.
 - Two joined lists are refused at the second header, on generated pairs of lists.
 - Accents, flags, joined emoji and Korean and Indic syllables stay in one piece.
-- The C module, reading the CSV, the reason that's given for a hold, and the exit codes.
-- OUT is refused if it's the file or pipe that the report goes to, so neither spoils the other.
-- A crash or a failing disk leaves the earlier file or the whole new one.
+- The C module, reading the CSVs, the reason that's given for a hold or a refusal, and the exit codes.
+- An output is refused if it's an input, the other output, or the file or pipe that the report goes
+  to, even through links or before it exists. While neither output exists, names that differ only in
+  case, or reach one folder by two mounts, are taken for two files.
+- A crash or a failing disk leaves each file as it was or whole, and never a new OUT with an old HELD.
