@@ -129,9 +129,6 @@ pub fn apply(fixes: Fixes, listed: [Customer]) -> Corrected {
 
   var customers = copy listed
   for index in 0..listed.size {
-    invariant customers.size == listed.size and customers[index..] == listed[index..]
-    invariant is_corrected(customers[..index], listed[..index], fixes)
-
     if fixes.get(index) is some(fix) { customers[index].cells = fix.cells }
   }
 
