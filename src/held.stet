@@ -7,7 +7,7 @@ import ./layout { Hold, can_be_sent, is_held_back }
 import ./report
 import ./sheet { byte_order_mark }
 
-// A customer as the list has them, and with any corrections, and why they're still held.
+// A customer before and after any correction, and the reason if they're still held back.
 data Row { listed: read Customer, current: read Customer, hold: Hold? }
 
 fn rows(listed: [Customer], current: [Customer], export: Export) -> List<Row> {

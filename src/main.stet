@@ -242,7 +242,10 @@ fn save(path: Path, bytes: [u8]) {
 }
 
 fn run(options: Options) -> Exit {
-  claim if succeeds { io.save returned _ and io.write_stdout returned _ }
+  claim if succeeds {
+    io.save(options.out.path(), _, _) returned _ and io.write_stdout returned _
+  }
+
   claim if succeeds {
     any customers.parse(_, _) returned list {
       any comparison.compare(current, _) returned _ {
