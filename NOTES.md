@@ -1,12 +1,11 @@
 # Notes
 
 ## Open questions
-- **Are a line and an id enough to name a customer?** Ids may repeat or be blank. If CUSTOMERS is
-  edited after HELD was saved, and another held-back customer with the same id moves onto a row's
-  `list_line`, that row is accepted for them. Nothing in FIXES could tell the two apart.
-- **Should HELD be guarded against the spreadsheet?** Its cells are only cleaned, so a spreadsheet may
-  run one that begins with `=`, or drop the zeros from `007`. A changed `list_id` is refused, but a
-  changed field is taken as a correction.
+- **Is a HELD from before the marks still being corrected?** It's accepted, but a value of its own
+  that looks marked, such as `'02134`, is read as `02134`, unless the row's `list_id` lacks a mark.
+  Today's HELD has just those bytes for a correction to `02134`, so rule 10 leaves no choice.
+- **Should an apostrophe go if it's left on an edited cell?** If `'02139` is changed to `'12139`, that's
+  no longer a mark, and is sent. Dropping every first apostrophe would spoil `'s-Hertogenbosch`.
 
 ## Rules that always hold
 1. A customer who needs no continuation, meaning that every value fits its field once it's cleaned,
@@ -27,6 +26,9 @@
     accepted and gives the same OUT as the run that wrote it.
 11. No output replaces an input or another output, and exits 2 and 4 save nothing.
 12. HELD is replaced whole or not at all, and OUT only after it.
+13. No title or cell in HELD begins with `=`, `+`, `-` or `@`, or is only digits with a needless zero
+    in front. Such a value gets an apostrophe before it, as a mark.
+14. A mark never reaches OUT or the report from FIXES, and an apostrophe in CUSTOMERS is ordinary text.
 
 ## Other rules
 - Both writers clean values: they turn ASCII control bytes, such as line breaks, into spaces, and
@@ -56,6 +58,10 @@
   control byte after it. Rule 10 needs that, since FIXES can't have a field twice.
 - Rule 10 also changes the test for a second header in FIXES. It looks at the cleaned cells, and
   doesn't count one that the named customer already has in CUSTOMERS.
+- Rule 10 also needs FIXES to take the marks off, and HELD to mark a value that already looks marked,
+  so `'007` is written `''007`. Any other apostrophe, as in `'t Hooft`, is text in both files.
+- A `list_id` may have its mark or not. In a row where the mark is missing, a cell that's just as
+  CUSTOMERS has it keeps its apostrophe, so an older HELD doesn't change the id `'007` to `007`.
 - A `list_line` may have zeros in front, but no sign.
 - A malformed row of FIXES is named by the line on which it begins, and one of CUSTOMERS by the line
   on which it goes wrong.
