@@ -3,9 +3,10 @@ import csv
 import ./customers { Customer }
 import ./fields { Field, cleaned, field_count, value_of }
 import ./layout { can_be_sent, is_held_back }
+import ./marks { marked, without_mark }
 import ./sheet
 
-// A row of FIXES, as typed.
+// A row of FIXES, as typed. Once it's accepted, its cells lose any marks.
 pub data Fix { list_line: Text, list_id: Text, cells: [Text; field_count] }
 
 // Each row, by the position in CUSTOMERS of the customer whom it names.
@@ -27,8 +28,9 @@ BadFix is Shown {
 
 // The row has this customer's line and id, and they would be held back without it.
 pub spec fn may_correct(fix: Fix, customer: Customer) -> Bool {
+  id = value_of(customer.cells[0])
   value_of(fix.list_line).parse_digits(10) == customer.line
-    and value_of(fix.list_id) == value_of(customer.cells[0])
+    and (value_of(fix.list_id) == id or value_of(fix.list_id) == marked(id))
     and not can_be_sent(customer.cells)
 }
 
@@ -47,9 +49,21 @@ fn add_fix(edit fixes: Fixes, take fix: Fix, listed: [Customer]) {
 
   index = find_customer(listed, fix.list_line) else fail Fault.no_customer
   cells = listed[index].cells
-  if cleaned(fix.list_id) != cleaned(cells[Int(Field.id)]) { fail Fault.wrong_id }
+  id = cleaned(cells[Int(Field.id)])
+  list_id = cleaned(fix.list_id)
+  if list_id != id and list_id != marked(id) { fail Fault.wrong_id }
   if not is_held_back(cells) { fail Fault.not_held_back }
   if fixes.has(index) { fail Fault.repeated }
+
+  // If the list_id lacks its mark, the row may be from a HELD that had none. An apostrophe that
+  // came from CUSTOMERS is then text.
+  lacks_mark = list_id != marked(id)
+  for i, edit cell in fix.cells {
+    typed = cleaned(cell)
+    if lacks_mark and typed == cleaned(cells[i]) { continue }
+    if without_mark(typed) is some(value) { cell = value }
+  }
+
   fixes[index] = fix
 }
 

@@ -114,3 +114,31 @@ test "a customer counts as corrected just if a field differs once it's cleaned" 
   cells[each(0..8)].add(added)
   expect apply(fixes_for("{header}\n3,7,{cells.join(",")}"), listed).count == count
 }
+
+// Corrects a customer who has this id, no city and the postcode '02134.
+fn corrected_cells(id: Str, row: Str) -> Text {
+  listed = customers.parse("id,name,street,city,postcode\n{id},Bo,2 Low St,,'02134\n").customers
+  apply(parse("{header}\n2,{row}", listed), listed).customers[0].cells.join(",")
+}
+
+test "a list_id may have its mark or not" {
+  (id, list_id) = each(("007", "007"), ("007", " '007\t"), ("'007", "'007"), ("'007", "''007"))
+  expect corrected_cells(id, "{list_id},{new_cells}") == new_cells
+}
+
+test "a list_id that has gained or lost anything but its mark is refused" {
+  (id, list_id) =
+    each(("007", "7"), ("007", "''007"), ("'007", "007"), ("7", "'7"), ("'7", "7"), ("", "'"))
+  expect corrected_cells(id, "{list_id},{new_cells}") fails BadFix { line: 2, fault: :wrong_id }
+}
+
+test "each cell loses its mark, and keeps any other apostrophe" {
+  row = "{each("007", "'007")},'00000008,'t Hooft,\t'-1 ,'=,'02139,'12139,''@Home,'"
+  expect corrected_cells("007", row) == "00000008,'t Hooft,-1,=,02139,'12139,'@Home,'"
+}
+
+test "a row from a HELD without marks keeps the apostrophes that CUSTOMERS has" {
+  id = each("007", "'007")
+  cells = "{id},Bo,2 Low St,Boston,'02134,,,"
+  expect corrected_cells(id, "{id},{cells}") == cells
+}

@@ -4,6 +4,7 @@ import ./customers { Customer, CustomerList }
 import ./exporting { Export }
 import ./fields { Field, cleaned }
 import ./layout { Hold, can_be_sent, is_held_back }
+import ./marks { marked }
 import ./report
 import ./sheet { byte_order_mark }
 
@@ -39,6 +40,8 @@ spec fn are_rows_for(found: [Row], listed: [Customer], current: [Customer], coun
   }
 }
 
+fn cell_for(typed: Str) -> Text { marked(cleaned(typed)) }
+
 // `current` is the list with any corrections.
 pub fn text(list: CustomerList, current: [Customer], export: Export) -> Text {
   proved require current.size == list.customers.size and export.is_for(current)
@@ -51,15 +54,18 @@ pub fn text(list: CustomerList, current: [Customer], export: Export) -> Text {
     if not titles.has(cleaned(title).lower_ascii()) { shown_columns.push(column) }
   }
 
-  titles.append(shown_columns.map(column => cleaned(list.ignored_titles[column])))
+  titles.append(shown_columns.map(column => cell_for(list.ignored_titles[column])))
   var writer = csv.Writer.for_programs(',', line_ending: :lf)
   writer.write_row(titles)
   for row in rows(list.customers, current, export) {
     writer.write_cell("{row.listed.line}")
-    writer.write_cell(cleaned(row.listed.cells[Int(Field.id)]))
+    writer.write_cell(cell_for(row.listed.cells[Int(Field.id)]))
     writer.write_cell(if row.hold is some(hold) { report.explain(hold) } else { "" })
-    for cell in row.current.cells { writer.write_cell(cleaned(cell)) }
-    for column in shown_columns { writer.write_cell(cleaned(row.listed.ignored_cells[column])) }
+    for cell in row.current.cells { writer.write_cell(cell_for(cell)) }
+    for column in shown_columns {
+      writer.write_cell(cell_for(row.listed.ignored_cells[column]))
+    }
+
     writer.end_row()
   }
 

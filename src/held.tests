@@ -39,7 +39,18 @@ test "titles and cells are cleaned, never shortened, and quoted only where CSV n
   problem = "required fields need 10 continuations (street 10), and the limit is 3"
   expect held_for(input) == """
     \u{feff}{own_titles},Home Phone,"a,b"
-    3,7,"{problem}",7,"Bo ""B"" Day",{long},York  North,YO1;2,,,,=1+1,"x,y"
+    3,7,"{problem}",7,"Bo ""B"" Day",{long},York  North,YO1;2,,,,'=1+1,"x,y"
+
+    """
+}
+
+test "titles, list_id, fields and ignored cells are marked once they're cleaned" {
+  value = each("=1+1", "+44", "-", "@Home", "007", "'007")
+  typed = each("", " ", "\t") + value + each("", "\0")
+  cell = "'{value}"
+  expect held_for("{header},{typed}\n{typed},{typed},{typed},,{typed},{typed}\n") == """
+    \u{feff}{own_titles},{cell}
+    2,{cell},"city is required, but blank",{cell},{cell},{cell},,{cell},,,,{cell}
 
     """
 }
@@ -58,7 +69,7 @@ test "a corrected customer keeps their row and list_id, with any problem that th
   (city, problem) = each(("Ely", ""), ("", `"city is required, but blank"`))
   current = [Customer { ..list.customers[0], cells: ["8", " Bo\t", "A", city, "B", "C", "D", "E"] }]
   expect text(list, current, Export.of(current)).lines()[1..]
-    == ["2,7,{problem},8,Bo,A,{city},B,C,D,E,01904"]
+    == ["2,7,{problem},8,Bo,A,{city},B,C,D,E,'01904"]
 }
 
 // Runs with these corrections, if they're accepted, and then with the HELD that this writes.
@@ -72,6 +83,15 @@ fn expect_held_is_accepted(input: Str, fix_cells: [Text]) {
 
   again = fixes.parse(text(list, current, export), list.customers)
   expect Export.of(fixes.apply(again, list.customers).customers).file == export.file
+}
+
+test "HELD gives back each value and each correction, with just the apostrophes that it had" {
+  values: List<Text> = ["7", "007", "'007", "''007", "=1", "'=1", "' =1", "'7", "'", "'t Hooft"]
+  listed = each(values)
+  list = customers.parse("{header}\n{listed},Bo,2 Low St,,{listed}\n", keep_ignored: true)
+  current = [Customer { ..list.customers[0], cells: [each(values); 8] }]
+  again = fixes.parse(text(list, current, Export.of(current)), list.customers)
+  expect fixes.apply(again, list.customers).customers == current
 }
 
 fn quoted(cells: [Text]) -> Text {
