@@ -576,3 +576,195 @@ test "HELD is accepted back even if it has a header's names on one row" with sce
     expect read_file("second") == read_file("out")
   })
 }
+
+// A spreadsheet would change some of each customer's cells.
+const at_risk = """
+  id,name,street,city,postcode,company,+phone
+  1,Ann Lee,1 Elm St,Boston,02134,@Home Care,+1 617 555 0100
+  007,Bo Day,9 Mill Lane,,02139,,+1 617 555 0101
+  =1+1,Cy Fox,,Salem,01970,"-Plus, Ltd",
+  0,Di Gee,4 High St,,10115,,01904 496000
+
+  """
+
+const at_risk_held = """
+  \u{feff}list_line,list_id,problem,id,name,street,city,postcode,street2,company,note,'+phone
+  3,'007,"city is required, but blank",'007,Bo Day,9 Mill Lane,,'02139,,,,'+1 617 555 0101
+  4,'=1+1,"street is required, but blank",'=1+1,Cy Fox,,Salem,'01970,,"'-Plus, Ltd",,
+  5,0,"city is required, but blank",0,Di Gee,4 High St,,10115,,,,01904 496000
+
+  """
+
+test "HELD has the marks, and the report doesn't" with scenarios {
+  with_customers(at_risk, () => {
+    stdout = """
+      line 3, id "007": HELD BACK: city is required, but blank
+        the old writer skipped this customer too
+
+      line 4, id "=1+1": HELD BACK: street is required, but blank
+        the old writer skipped this customer too
+
+      line 5, id "0": HELD BACK: city is required, but blank
+        the old writer skipped this customer too
+
+      Ignored column: "+phone"
+      Sent: 1, of whom 0 with an optional field shortened
+      Held back: 3
+      Customers on whom the writers differ: 0
+      Trailer's count: 1 (old writer: 1)
+
+      """
+    expect run_command("in out --held held") == CommandResult { exit_code: 1, stdout }
+    expect read_file_bytes("held") == at_risk_held.bytes
+    expect run_command("in plain") == CommandResult { exit_code: 1, stdout }
+    expect read_file("out") == read_file("plain")
+  })
+}
+
+test "the marks are ordinary text if HELD is given as CUSTOMERS" with scenarios {
+  with_customers(at_risk_held, () => {
+    stdout = """
+      line 2, id "'007": HELD BACK: city is required, but blank
+        the old writer skipped this customer too
+
+      line 3, id "'=1+1": HELD BACK: street is required, but blank
+        the old writer skipped this customer too
+
+      line 4, id "0": HELD BACK: city is required, but blank
+        the old writer skipped this customer too
+
+      Ignored column: "list_line"
+      Ignored column: "list_id"
+      Ignored column: "problem"
+      Ignored column: "'+phone"
+      Sent: 0, of whom 0 with an optional field shortened
+      Held back: 3
+      Customers on whom the writers differ: 0
+      Trailer's count: 0 (old writer: 0)
+
+      """
+    expect run_command("in out") == CommandResult { exit_code: 1, stdout }
+  })
+}
+
+// The report on a customer who is held back for a blank postcode.
+fn lacks_postcode(line: Int, id: Str) -> Text {
+  """
+    line {line}, id "{id}": HELD BACK: postcode is required, but blank
+      the old writer skipped this customer too
+
+
+    """
+}
+
+test "a cell is marked by how it begins once it's cleaned" with scenarios {
+  typed = ["+2", "  -3", "\t@4", "00", "07A", "0 7", "1=1", "100"]
+  values = ["+2", "-3", "@4", "00", "07A", "0 7", "1=1", "100"]
+  cells = ["'+2", "'-3", "'@4", "'00", "07A", "0 7", "1=1", "100"]
+  totals = """
+    Sent: 0, of whom 0 with an optional field shortened
+    Held back: 8
+    Customers on whom the writers differ: 0
+    Trailer's count: 0 (old writer: 0)
+
+    """
+  with_customers(header + typed.map(id => "{id},Bo Day,9 Mill Lane,York,\n").join(""), () => {
+    stdout = List.filled_by(8, i => lacks_postcode(i + 2, values[i])).join("") + totals
+    expect run_command("in out --held held") == CommandResult { exit_code: 1, stdout }
+
+    from_held = List.filled_by(8, i => lacks_postcode(i + 2, cells[i])).join("")
+      + ["list_line", "list_id", "problem"].map(name => "Ignored column: \"{name}\"\n").join("")
+      + totals
+    expect run_command("held second") == CommandResult { exit_code: 1, stdout: from_held }
+  })
+}
+
+test "corrections are marked too, and their marks are never sent" with scenarios {
+  with_customers(at_risk, () => {
+    rows = """
+      3,007,0042,Bo Day,9 Mill Lane,,02139,,,
+      5,0,0,Di Gee,4 High St,Boston,02134,,@Home Care of Greater Boston Incorporated,
+
+      """
+    write_file("fixes", fixes_header + rows)
+    stdout = """
+      line 3, id "0042": HELD BACK: city is required, but blank
+        the old writer skipped this customer too
+
+      line 4, id "=1+1": HELD BACK: street is required, but blank
+        the old writer skipped this customer too
+
+      line 5, id "0": sent
+        company: "@Home Care of Greater Boston Incorporated"
+          old: "@Home Care of Greater Boston I"
+          new: whole
+
+      Ignored column: "+phone"
+      Corrected: 2
+      Sent: 2, of whom 0 with an optional field shortened
+      Held back: 2
+      Customers on whom the writers differ: 1
+      Trailer's count: 3 (old writer: 2)
+
+      """
+    expect run_command("in out --fixes fixes --held held") == CommandResult { exit_code: 1, stdout }
+
+    from_held = """
+      line 2, id "'0042": HELD BACK: city is required, but blank
+        the old writer skipped this customer too
+
+      line 3, id "'=1+1": HELD BACK: street is required, but blank
+        the old writer skipped this customer too
+
+      line 4, id "0": sent
+        company: "'@Home Care of Greater Boston Incorporated"
+          old: "'@Home Care of Greater Boston"
+          new: whole
+
+      Ignored column: "list_line"
+      Ignored column: "list_id"
+      Ignored column: "problem"
+      Ignored column: "'+phone"
+      Sent: 1, of whom 0 with an optional field shortened
+      Held back: 2
+      Customers on whom the writers differ: 1
+      Trailer's count: 2 (old writer: 1)
+
+      """
+    expect run_command("held second") == CommandResult { exit_code: 1, stdout: from_held }
+
+    expect run_command("in third --fixes held") == CommandResult { exit_code: 1, stdout }
+    expect read_file("third") == read_file("out")
+  })
+}
+
+test "an apostrophe in CUSTOMERS is sent, and takes up room" with scenarios {
+  input = """
+    id,name,street,city,postcode
+    '0000007,Ann Lee,1 Elm St,Boston,02134
+    '00000008,Bo Day,9 Mill Lane,Boston,02139
+    00000009,=Cy Fox,3 High St,Salem,01970
+
+    """
+  with_customers(input, () => {
+    stdout = """
+      line 3, id "'00000008": HELD BACK: the id is over 8 bytes, and can't continue
+        the old writer sent this customer
+        id: "'00000008"
+          old: "'0000000"
+
+      Sent: 2, of whom 0 with an optional field shortened
+      Held back: 1
+      Customers on whom the writers differ: 1
+      Trailer's count: 2 (old writer: 3)
+
+      """
+    expect run_command("in out") == CommandResult { exit_code: 1, stdout }
+    records = [
+      "C'0000007Ann Lee                       1 Elm St                      Boston              02134",
+      "C00000009=Cy Fox                       3 High St                     Salem               01970",
+      "T000000002",
+    ]
+    expect read_file("out") == records.map(start => record(start)).join("")
+  })
+}
