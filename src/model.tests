@@ -28,6 +28,10 @@ const printable: List<Text> = [
 const controls: List<Text> = ["\t", "\n", "\r", "\0", "\u{1f}", "\u{7f}"]
 const characters = printable + controls
 
+// These decide whether a cell of HELD is marked.
+const symbols: List<Text> = ["'", "0", "7", "=", "+", "-", "@", " ", "z"]
+
+type Symbol = Int where 0 <= it < 9
 type Column = Int where 0 <= it < 8
 type Kind = Int where 0 <= it < 16
 type Count = Int where 0 <= it <= 45
@@ -38,9 +42,12 @@ type Edit =
   | append_letters(Column, Count)
   | prepend(Column, Kind, Count)
   | clear(Column)
+  | spell(Column, List<Symbol>)
 
 // A cell or a value, as a list of characters.
 type Characters = List<Text>
+
+fn spelled(spelling: [Symbol]) -> Characters { spelling.map(symbol => symbols[symbol]) }
 
 fn cells_after(edits: [Edit]) -> List<Characters> {
   var cells: List<Characters> = List.filled(8, ["<", ">"])
@@ -51,6 +58,7 @@ fn cells_after(edits: [Edit]) -> List<Characters> {
       :prepend(column, kind, count) =>
         cells[column] = List.filled(count, characters[kind]) + cells[column]
       :clear(column) => cells[column].clear()
+      :spell(column, spelling) => cells[column] = spelled(spelling)
     }
   }
 
@@ -208,7 +216,7 @@ fn expect_same_as_model(rows: [List<Edit>]) {
   expect outline(report.text(export, differences, [])) == model.report + model.totals()
 }
 
-expect characters.size == 16
+expect characters.size == 16 and symbols.size == 9
 
 test "the file and the report match the model's" (rows: List<List<Edit>>) {
   expect_same_as_model(rows)
@@ -233,45 +241,70 @@ test "so they do with each character alone in each field, first in it, and at it
 }
 
 // A customer, and the row that the office writes for them if they're held back.
-data Case { listed: List<Edit>, phone: Kind, fix: Change? }
+data Case { listed: List<Edit>, phone: Kind, extension: List<Symbol>, fix: Change?, marks_id: Bool }
 
 type Change = retype(List<Edit>) | amend(Edit) | unedited
+
+fn with_mark(value: Characters) -> Characters {
+  var rest = copy value
+  while rest.first() == "'" { rest.remove(0) }
+  is_formula = ["=", "+", "-", "@"].any(sign => rest.first() == sign)
+  is_number = rest.all(character => "0123456789".contains(character))
+  has_needless_zero = is_number and rest.size >= 2 and rest[0] == "0"
+  var cell = copy value
+  if is_formula or has_needless_zero { cell.insert(0, "'") }
+  cell
+}
+
+// Returns the value for which HELD would have this cell, or else the cell itself.
+fn unmarked(cell: Characters) -> Characters {
+  if not cell.is_empty() and with_mark(copy cell[1..]) == cell { cell[1..] } else { cell }
+}
 
 fn cells_with_fix(case: Case, change: Change) -> List<Characters> {
   match change {
     :retype(edits) => cells_after(edits)
     :amend(last) => cells_after(case.listed.first_items(3) + [last])
-    :unedited => cells_after(case.listed).map(cell => value_of(cell))
+    :unedited => cells_after(case.listed).map(cell => with_mark(value_of(cell)))
   }
 }
 
 // No generated value has a comma or a quote, but a problem may have a comma.
-fn held_row(line: Int, list_id: Str, report_text: Str, values: [Characters]) -> Text {
+fn held_row(line: Int, list_id: Characters, report_text: Str, values: [Characters]) -> Text {
   heading = report_text.lines().first_where(text => text.starts_with("line {line}, ")) else ""
   words = heading.cut_text("HELD BACK: ").1 else ""
   problem: Text = if words.has(',') { "\"{words}\"" } else { words }
-  "{line},{list_id},{problem},{values.map(value => value.join("")).join(",")}\n"
+  cells = values.map(value => with_mark(value).join(""))
+  "{line},{with_mark(list_id).join("")},{problem},{cells.join(",")}\n"
 }
 
-test "with corrections, so do the file, the report and HELD, which can be given back" (
-  cases: List<Case>,
-) {
+fn expect_corrections_match_model(cases: [Case]) {
   var input = names.join(",") + ",Phone\n", fix_rows = "", line = 2, model = Model {}, changed = 0
-  var held_back = List<(Int, Text, List<Characters>)>()
+  var held_back = List<(Int, Characters, List<Characters>)>()
   for case in cases {
     cells = cells_after(case.listed)
-    phone: Characters = [characters[case.phone]]
+    phone: Characters = [characters[case.phone]] + spelled(case.extension)
     listed = cells.map(cell => value_of(cell))
     var values = listed
     if send(listed) is none {
       if case.fix is some(change) {
         typed = cells_with_fix(case, change)
-        fix_rows = "{line}," + quoted_row([cells[0]] + typed) + fix_rows
-        values = typed.map(cell => value_of(cell))
+        list_id = if case.marks_id { with_mark(listed[0]) } else { cells[0] }
+        fix_rows = "{line}," + quoted_row([list_id] + typed) + fix_rows
+        lacks_mark = value_of(list_id) != with_mark(listed[0])
+        for field, cell in typed {
+          value = value_of(cell)
+          values[field] = if lacks_mark and value == listed[field] {
+            value
+          } else {
+            unmarked(value)
+          }
+        }
+
         if values != listed { changed += 1 }
       }
 
-      held_back.push((line, listed[0].join(""), values + [value_of(phone)]))
+      held_back.push((line, listed[0], values + [value_of(phone)]))
     }
 
     model.add(line, values)
@@ -297,4 +330,29 @@ test "with corrections, so do the file, the report and HELD, which can be given 
 
   again = fixes.apply(fixes.parse(held_text, list.customers), list.customers)
   expect again.count == changed and Export.of(again.customers).file == export.file
+}
+
+test "with corrections, so do the file, the report and HELD, which can be given back" (
+  cases: List<Case>,
+) {
+  expect_corrections_match_model(cases)
+}
+
+// Generated edits seldom put an apostrophe before something that needs a mark.
+test "so they do with every three symbols, as an id, an ignored cell and a correction" {
+  first = each(0..9)
+  marks_id = each(false, true)
+  var cases = List<Case>()
+  for second in 0..9 {
+    for third in 0..9 {
+      spelling: List<Symbol> = [first, second, third]
+      changes: List<Change> = [:unedited, :amend(:spell(3, spelling))]
+      for fix in changes {
+        listed: List<Edit> = [:spell(0, spelling), :clear(3)]
+        cases.push(Case { listed, phone: 1, extension: spelling, fix, marks_id })
+      }
+    }
+  }
+
+  expect_corrections_match_model(cases)
 }
