@@ -3,7 +3,7 @@ import csv
 import ./customers { Customer }
 import ./fields { Field, cleaned, field_count, value_of }
 import ./layout { can_be_sent, is_held_back }
-import ./marks { marked, without_mark }
+import ./marks { is_with_mark, marked, without_mark }
 import ./sheet
 
 // A row of FIXES, as typed. Once it's accepted, its cells lose any marks.
@@ -30,7 +30,7 @@ BadFix is Shown {
 pub spec fn may_correct(fix: Fix, customer: Customer) -> Bool {
   id = value_of(customer.cells[0])
   value_of(fix.list_line).parse_digits(10) == customer.line
-    and (value_of(fix.list_id) == id or value_of(fix.list_id) == marked(id))
+    and (value_of(fix.list_id) == id or is_with_mark(value_of(fix.list_id), id))
     and not can_be_sent(customer.cells)
 }
 
@@ -39,6 +39,27 @@ fn find_customer(listed: [Customer], list_line: Str) -> Size? {
   line = try cleaned(list_line).parse_digits(10)
   index = listed.partition_point(customer => customer.line < line)
   if listed.get(index)?.line == line { index } else { none }
+}
+
+// A row whose list_id lacks its mark may be from a HELD that had none. An apostrophe that came from
+// CUSTOMERS is then text.
+fn without_marks(
+  take cells: [Text; field_count],
+  listed: [Text; field_count],
+  id_lacks_mark: Bool,
+) -> [Text; field_count] {
+  // A cell loses nothing but a mark.
+  claim every i, cell in result {
+    cell == (old cells)[i] or is_with_mark(value_of((old cells)[i]), cell)
+  }
+
+  for i, edit cell in cells {
+    typed = cleaned(cell)
+    if id_lacks_mark and typed == cleaned(listed[i]) { continue }
+    if without_mark(typed) is some(value) { cell = value }
+  }
+
+  cells
 }
 
 // Fails with a Fault if the row is refused.
@@ -54,17 +75,7 @@ fn add_fix(edit fixes: Fixes, take fix: Fix, listed: [Customer]) {
   if list_id != id and list_id != marked(id) { fail Fault.wrong_id }
   if not is_held_back(cells) { fail Fault.not_held_back }
   if fixes.has(index) { fail Fault.repeated }
-
-  // If the list_id lacks its mark, the row may be from a HELD that had none. An apostrophe that
-  // came from CUSTOMERS is then text.
-  lacks_mark = list_id != marked(id)
-  for i, edit cell in fix.cells {
-    typed = cleaned(cell)
-    if lacks_mark and typed == cleaned(cells[i]) { continue }
-    if without_mark(typed) is some(value) { cell = value }
-  }
-
-  fixes[index] = fix
+  fixes[index] = Fix { ..fix, cells: without_marks(fix.cells, cells, list_id != marked(id)) }
 }
 
 // HELD has to be accepted, but it cleans a customer's cells and puts them beside their corrections,

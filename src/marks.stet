@@ -1,7 +1,14 @@
 // The apostrophe that HELD puts before a value, so that a spreadsheet leaves it alone.
 
 // A spreadsheet would take this for a formula, or for a number without its first zeros.
+spec fn would_be_changed(cell: [u8]) -> Bool {
+  (cell.size >= 1 and cell[0] is '=' | '+' | '-' | '@')
+    or (cell.size >= 2 and cell[0] == '0' and every byte in cell { '0' <= byte <= '9' })
+}
+
 fn is_at_risk(value: [u8]) -> Bool {
+  claim result == would_be_changed(value)
+
   first = value.first() else return false
   if first is '=' | '+' | '-' | '@' { return true }
   first == '0' and value.size >= 2 and value.all(byte => byte.is_digit())
@@ -10,13 +17,32 @@ fn is_at_risk(value: [u8]) -> Bool {
 // A value that already looks marked needs a mark too, or it would come back without its apostrophe.
 fn needs_mark(value: Str) -> Bool { is_at_risk(value.bytes[value.bytes.skip(0, "'")..]) }
 
+// The cell is a mark and then the value, which is at risk but for any apostrophes in front.
+pub spec fn is_with_mark(cell: [u8], value: [u8]) -> Bool {
+  cell == ['\''] + value
+    and would_be_changed(value[value.find_where(byte => byte != '\'') else value.size..])
+}
+
 // Returns the cell for a cleaned value.
 pub fn marked(value: Str) -> Text {
+  claim not would_be_changed(result)
+
+  // At most an apostrophe is added, and only where it's needed, unless the value begins with one.
+  claim result == value or is_with_mark(result, value)
+  claim if not value.starts_with("'") { (result == value) == not would_be_changed(value) }
+
   if needs_mark(value) { "'" + value } else { value }
 }
 
 // Returns a cleaned cell without its mark, or none if it has none.
 pub fn without_mark(cell: Str) -> Str? {
+  // An apostrophe goes only if HELD would have put it there.
+  claim if result is some(value) { is_with_mark(cell, value) }
+
   value = try cell.strip_prefix("'")
   if needs_mark(value) { value } else { none }
+}
+
+pub proof fn every_value_comes_back(value: Str) {
+  claim (without_mark(marked(value)) else marked(value)[..]) == value
 }
