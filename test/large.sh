@@ -3,12 +3,14 @@
 set -eu
 export LC_ALL=C
 
-# One customer in ten needs a continuation, and one in a hundred won't fit.
+# One customer in ten needs a continuation, and one in a hundred won't fit. Half of those have a
+# postcode that HELD has to mark.
 awk 'BEGIN {
   print "id,name,street,city,postcode"
   for (i = 0; i < 20; i++) { long_name = long_name "é"; long_street = long_street "Long Road " }
   for (i = 0; i < 200000; i++) {
-    print i "," (i % 10 == 0 ? "x" long_name : "Ann Lee") "," (i % 100 == 1 ? long_street : "1 High St") ",Leeds,LS1"
+    postcode = i % 200 == 1 ? "02134" : "LS1"
+    print i "," (i % 10 == 0 ? "x" long_name : "Ann Lee") "," (i % 100 == 1 ? long_street : "1 High St") ",Leeds," postcode
   }
 }' > customers.csv
 
@@ -30,6 +32,7 @@ code=0
 test "$code" = 1
 cmp report first_report
 test "$(wc -l < held.csv)" -eq 2001
+test "$(grep -c ",'02134," held.csv)" = 1000
 code=0
 "$PROGRAM" customers.csv second.dat --fixes held.csv --held again.csv > report || code=$?
 test "$code" = 1
