@@ -33,13 +33,16 @@ took 9 seconds and 2.6 GB.
 Save them with `--held`, edit that file in a spreadsheet, and give it back with `--fixes` and the same
 CUSTOMERS. OUT then has the corrected customers in their places among everyone else.
 
+**Don't edit CUSTOMERS between rounds.** A row names its customer only by line and id, and ids may
+repeat or be blank. If another held-back customer with that id moves onto the line, they get the
+correction.
+
     tmp/main examples/customers.csv tmp/customers.dat --held tmp/round1.csv
     tmp/main examples/customers.csv tmp/customers.dat --fixes tmp/round1.csv --held tmp/round2.csv
 
 **HELD** has a row, in the list's order, for each customer whom CUSTOMERS alone would hold back. It's
 UTF-8 with a byte-order mark and LF line ends. Titles and cells are cleaned as values are, and never
-shortened. Have the spreadsheet open every column as text, or it may drop the zeros from `007`, or run
-a cell that begins with `=`.
+shortened.
 
 | Columns | Contents |
 |-|-|
@@ -48,15 +51,26 @@ a cell that begins with `=`.
 | The eight fields | Their values with any corrections, so one round's work carries into the next |
 | The list's ignored columns | As CUSTOMERS has them, but for any that's named like a column above |
 
+**The mark** is an apostrophe that keeps a spreadsheet from running a cell or dropping its zeros, as in
+`'=1+1` and `'02134`. HELD has it, inside any quotes, before each title or cell that begins with `=`,
+`+`, `-` or `@`, or is two or more digits and nothing else and begins with `0`. A value that already
+looks marked gets one more, so `'007` is written `''007`. A spreadsheet may still convert other cells,
+such as `1/2` into a date, and FIXES takes that for a correction. Opening every column as text avoids it.
+
+FIXES takes the marks off, so they can be left in or removed. Any other apostrophe is text, as in
+`'t Hooft`, so if you change `'02139` to a postcode that needs no mark, such as `12139`, delete the
+apostrophe too. In CUSTOMERS an apostrophe is always text.
+
 **FIXES** is read by the same rules as CUSTOMERS, and needs `list_line`, `list_id` and all eight
 fields, once each. Other columns are ignored, and rows may be missing or in any order. A row replaces
 all eight fields of the customer who begins on its `list_line`, even the id, and a blank cell blanks
 the field. The run then goes as though CUSTOMERS had those values. The report keeps CUSTOMERS' line
-numbers, and gains `Corrected: N`, the number of customers who had a field changed, once cleaned.
+numbers, and gains `Corrected: N`, the number of customers who had a field changed, once cleaned and
+without its mark.
 
 A row refuses the run if no customer begins on its `list_line`, if its `list_id` isn't that customer's
-id, if CUSTOMERS alone would send them, or if an earlier row names them. The message gives the line
-of FIXES on which the first bad row begins.
+id, with or without its mark, if CUSTOMERS alone would send them, or if an earlier row names them. The
+message gives the line of FIXES on which the first bad row begins.
 
 Neither HELD nor OUT can be CUSTOMERS, FIXES, the other one or where the report goes, though outputs
 may share a terminal or /dev/null. HELD is saved first, and if it can't be, OUT is left as it was.
@@ -124,6 +138,10 @@ that character, where the old writer would cut into it, and is reported as short
   nothing else, so everyone whom CUSTOMERS alone would send reaches the writers unchanged.
 - HELD is made from a list of just those whom CUSTOMERS alone would hold back, in order, each with
   their corrections, and with a problem just if they're still held back.
+- Marking a value never leaves it beginning with `=`, `+`, `-` or `@`, or as digits with a needless
+  zero. It adds at most one apostrophe, and only where the rule above says, and taking the mark off
+  gives the value back. A cell of FIXES loses no apostrophe but a mark. That every cell of HELD is
+  marked, and that FIXES takes every mark off, is only tested.
 - Only two things are saved. OUT gets the export of all the customers that were parsed from
   CUSTOMERS, with the corrections that were parsed from FIXES, and before that HELD gets its CSV.
   Both come after the two checks below have run on that export and those customers.
@@ -153,7 +171,8 @@ that character, where the old writer would cut into it, and is reported as short
 - So are runs with corrections, along with HELD and the count of those corrected. That's what shows
   that a good correction is accepted, and that everyone else's records stay the same.
 - HELD, given back unedited, is accepted and gives the same OUT. That's tried on generated titles and
-  cells, and with the columns' names typed as values.
+  cells, with the columns' names typed as values, and with values and corrections that have marks or
+  apostrophes of their own. No real spreadsheet is tried.
 - If every line is one customer with the right number of commas, stray quotes make nobody vanish.
   That's tried with every pair of them in small lists, and with generated runs of more.
 - Two joined lists are refused at the second header, on generated pairs of lists.
