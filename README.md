@@ -140,8 +140,8 @@ that character, where the old writer would cut into it, and is reported as short
   their corrections, and with a problem just if they're still held back.
 - Marking a value never leaves it beginning with `=`, `+`, `-` or `@`, or as digits with a needless
   zero. It adds at most one apostrophe, and only where the rule above says, and taking the mark off
-  gives the value back. A cell of FIXES loses no apostrophe but a mark. That every cell of HELD is
-  marked, and that FIXES takes every mark off, is only tested.
+  gives the value back. No other apostrophe is taken for a mark. That HELD does this for every title
+  and cell, and FIXES undoes it for every field, is only tested.
 - Only two things are saved. OUT gets the export of all the customers that were parsed from
   CUSTOMERS, with the corrections that were parsed from FIXES, and before that HELD gets its CSV.
   Both come after the two checks below have run on that export and those customers.
