@@ -117,49 +117,51 @@ values are a company or note, and overflow at a character of over 40 bytes. Such
 that character, where the old writer would cut into it, and is reported as shortened.
 
 ## How it's checked
-**Proved,** from the customers' cells to the bytes that are saved
+**Proved about OUT,** from the customers' cells to the bytes that are saved
 - Cleaning a cell turns control bytes into spaces and trims it, and loses no other byte.
-- A value's pieces follow on with no gap or overlap, fit their columns, and never end among the
-  bytes of a code point. Each is as full as it can be without passing the start of a character, as
-  Stet's Unicode library finds it. In printable ASCII, that uses every byte.
+- A value is cut into pieces that fit their columns, with no gap or overlap, and never inside a
+  Unicode code point. Each piece has as many whole characters as fit.
 - A customer is held back just when a required field is blank, the id is too long, or the required
   fields and street2 can't be cut that way into three continuations. Everyone else is sent, in order,
   with every required field and street2 whole.
-- Nobody gets more than three continuations. A company or note is shortened only if no continuation
-  would get further, or it and more important fields have taken all three.
-- The file is exactly those customers' records, as in the table above, with each continuation's id,
-  number, field and offset. Its trailer's count is the number of records before it.
+- Nobody gets more than three continuations. A company or note is shortened only if its next
+  character is too wide for a continuation, or it and more important fields have taken all three.
+- The file is exactly the records of those who are sent, as in the table above, and a trailer whose
+  count is the number of records before it.
 - A customer who needs no continuation, and has every required field, is one record of their values
   padded with spaces.
-- The report is made from a list of just those customers who were held back or have an overlong
-  value.
+
+**Proved about corrections and marks**
 - A correction is accepted only if it has the line and id of a customer whom CUSTOMERS alone would
-  hold back, and it never takes an earlier one's place. It replaces that customer's eight cells and
-  nothing else, so everyone whom CUSTOMERS alone would send reaches the writers unchanged.
-- HELD is made from a list of just those whom CUSTOMERS alone would hold back, in order, each with
-  their corrections, and with a problem just if they're still held back.
+  hold back, and it never takes an earlier one's place. It changes only that customer's eight fields,
+  so everyone whom CUSTOMERS alone would send keeps their values.
 - Marking a value never leaves it beginning with `=`, `+`, `-` or `@`, or as digits with a needless
   zero. It adds at most one apostrophe, and only where the rule above says, and taking the mark off
-  gives the value back. No other apostrophe is taken for a mark. That HELD does this for every title
-  and cell, and FIXES undoes it for every field, is only tested.
-- Only two things are saved. OUT gets the export of all the customers that were parsed from
-  CUSTOMERS, with the corrections that were parsed from FIXES, and before that HELD gets its CSV.
-  Both come after the two checks below have run on that export and those customers.
-- A run succeeds only once the file is saved and its report printed, and it counts as "all sent"
+  gives the value back. No other apostrophe is taken for a mark.
+
+**Proved about a run**
+- The customers picked for the report are just those who are held back or have an overlong value.
+- Those picked for HELD are just those whom CUSTOMERS alone would hold back, in order, each with
+  their corrections, and with a problem just if they're still held back.
+- Only HELD and OUT are saved, in that order, and only once the two checks below have passed. OUT is
+  made from all the customers and corrections that were read.
+- A run ends without an error only once OUT is saved and its report printed. It counts as "all sent"
   just when nobody was held back.
 
 **Where the proofs stop**
-- They start after the CSVs are parsed, and say nothing about the C module, the report's words or
-  HELD's text.
-- The Unicode library decides where characters start. If it's right, it's proved that no character
+- Reading the CSVs is only tested. So it isn't proved that every row is found, or that a correction
+  has the values that were typed in its row, less their marks.
+- Writing the report and HELD is only tested. So it isn't proved that everyone who was picked appears
+  in them, or that HELD marks every title and cell that needs it.
+- Stet's Unicode library decides where characters start. If it's right, it's proved that no character
   is split and that no other way of cutting takes fewer pieces. That it's right is only tested.
-- They're about runs that don't panic or run out of memory, and don't show that the checks below
-  pass.
+- The proofs say nothing about the C module, or about a run that panics or runs out of memory. They
+  don't show that the checks below will pass.
 
 **Checked on every run,** before anything is saved
-- The old reader finds just the customers who were sent, in order, with the values that were meant,
-  and agrees with the trailer. It's proved that this check passes nothing else, and so that the
-  reader got each required field and street2 whole.
+- The old reader agrees with the trailer, and finds just the customers who were sent, in order, with
+  the values that were meant. It's proved that any other customers or values stop the run, and so that
+  the reader got each required field and street2 whole.
 - Each customer who needs no continuation is byte for byte as the old writer has it. It's proved
   that any difference in the records compared stops the run. Finding each customer's records in the
   two files is only tested.
