@@ -768,3 +768,32 @@ test "an apostrophe in CUSTOMERS is sent, and takes up room" with scenarios {
     expect read_file("out") == records.map(start => record(start)).join("")
   })
 }
+
+// Di has no street, and Ed has no city.
+const two_held = header + """
+  1,Ann Lee,1 Elm St,Boston,02134
+  4,Di Gee,,Salem,01970
+  '55,Ed Hay,5 Elm St,,12207
+
+  """
+
+// Their HELD, once the office has filled in Di's street and added to her postcode.
+const edited_held = """
+  \u{feff}list_line,list_id,problem,id,name,street,city,postcode,street2,company,note
+  3,4,"street is required, but blank",4,Di Gee,4 High St,Salem,'01970-1234,,,
+  4,''55,"city is required, but blank",''55,Ed Hay,5 Elm St,,12207,,,
+
+  """
+
+fn held_in_use(name: Str, cause: Str = "has other contents") -> Text {
+  "HELD \"{name}\" already exists and {cause}, so delete it or choose another name"
+}
+
+test "repeating a command doesn't erase the corrections in HELD" with scenarios {
+  with_customers(two_held, () => {
+    expect run_command("in first --held round1.csv").exit_code == 1
+    write_file("round1.csv", edited_held)
+    expect_refusal("in out --held round1.csv", 2, held_in_use("round1.csv"))
+    expect read_file_bytes("round1.csv") == edited_held.bytes
+  })
+}
