@@ -102,6 +102,19 @@ claim before io.save(path, _, _) {
   }
 }
 
+// OUT is the only file whose contents a run may replace. Any other could have the office's work.
+claim before io.save(path, bytes, _) {
+  any cli.read<Options>(_, _, _, _, _) returned options {
+    path == options.out.path() or has_nothing_to_lose(path, bytes)
+  }
+}
+
+// At the last look, there was no ordinary file, or it was empty, or it had just these bytes.
+spec fn has_nothing_to_lose(path: Path, bytes: [u8]) -> Bool {
+  (last io.stat(path) returned found and found?.kind != :file)
+    or (last io.read(path, _) returned contents and (contents.is_empty() or contents == bytes))
+}
+
 // The only report is that of the file that was saved.
 claim before io.write_stdout(printed) {
   any report.text(export, differences, _, _) returned text {
