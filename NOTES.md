@@ -29,6 +29,8 @@
 13. No title or cell in HELD begins with `=`, `+`, `-` or `@`, or is only digits with a needless zero
     in front. Such a value gets an apostrophe before it, as a mark.
 14. A mark never reaches OUT or the report from FIXES, and an apostrophe in CUSTOMERS is ordinary text.
+15. A run never replaces an edited HELD, or any other file with different contents that it finds under
+    HELD's name. An empty file has none to lose.
 
 ## Other rules
 - Both writers clean values: they turn ASCII control bytes, such as line breaks, into spaces, and
@@ -65,4 +67,6 @@
 - A `list_line` may have zeros in front, but no sign.
 - A malformed row of FIXES is named by the line on which it begins, and one of CUSTOMERS by the line
   on which it goes wrong.
+- A file under HELD's name is looked at last, so any other refusal or failed check is given first.
+- A HELD that can't even be looked up, as in a folder that's closed to the user, exits with 3.
 - If HELD is saved and OUT then can't be, the new HELD stays.

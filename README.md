@@ -20,7 +20,7 @@ That needs a C compiler, and the program needs the folder main.foreign beside it
 |-|-|
 | 0 | The file is saved, with every customer. |
 | 1 | The file is saved, and some were held back, as in the example. |
-| 2 | The arguments or a CSV are wrong. Nothing is saved. |
+| 2 | The arguments or a CSV are wrong, or another file has HELD's name. Nothing is saved. |
 | 3 | A file couldn't be saved, or they were and the report couldn't be printed. |
 | 4 | A check against the old module failed. Nothing is saved. |
 
@@ -74,6 +74,12 @@ message gives the line of FIXES on which the first bad row begins.
 
 Neither HELD nor OUT can be CUSTOMERS, FIXES, the other one or where the report goes, though outputs
 may share a terminal or /dev/null. HELD is saved first, and if it can't be, OUT is left as it was.
+
+**An earlier HELD is kept,** since it may have your corrections. If HELD is already an ordinary file, or
+a link to one, the run is refused unless that file is empty or has just the bytes that would be saved.
+One that can't be read is refused too, and so is last month's HELD, even if nobody edited it. Delete it
+or choose another name. The run looks just before it saves HELD, and can't see what another program
+writes there during the save.
 
 ## The format
 The CSV is UTF-8, and its header names the columns. Optional ones may be left out. In order of

@@ -125,6 +125,7 @@ claim before io.write_stdout(printed) {
 }
 
 claim never uses files except [
+  io.read,
   io.read_text,
   io.is_same_file,
   io.is_within,
@@ -254,6 +255,32 @@ fn save(path: Path, bytes: [u8]) {
   io.save(path, bytes) catch e { fail Failure { exit: :output_failed, message: "{e}" } }
 }
 
+fn refusal_to_replace(path: Path, cause: LogLine) -> Failure {
+  Failure {
+    exit: :bad_input,
+    message: "HELD {path} already exists and {cause}, so delete it or choose another name",
+  }
+}
+
+// A file that's already there may have the office's corrections.
+fn save_held(path: Path, bytes: [u8]) {
+  found = io.stat(path) catch e { fail Failure { exit: :output_failed, message: "{e}" } }
+  if found?.kind == :file {
+    differs = refusal_to_replace(path, "has other contents")
+    contents = io.read(path, max_bytes: bytes.size) catch e {
+      fail if e.reason is :too_large {
+        differs
+      } else {
+        refusal_to_replace(path, "can't be read ({e})")
+      }
+    }
+
+    if not contents.is_empty() and contents != bytes { fail differs }
+  }
+
+  save(path, bytes)
+}
+
 fn run(options: Options) -> Exit {
   claim if succeeds {
     io.save(options.out.path(), _, _) returned _ and io.write_stdout returned _
@@ -286,7 +313,7 @@ fn run(options: Options) -> Exit {
 
   current = if corrected is some(fixed) { fixed.customers[..] } else { list.customers[..] }
   (export, report_text) = prepare(current, list.ignored_columns, corrected?.count)
-  if options.held is some(file) { save(file.path(), held.text(list, current, export)) }
+  if options.held is some(file) { save_held(file.path(), held.text(list, current, export)) }
   save(options.out.path(), export.file)
 
   io.write_stdout(report_text) catch e {

@@ -1,7 +1,8 @@
 // These tests run the real main, and the real C module, on a simulated machine.
+import file_details
 import server/scenarios {
-  CommandResult, check_all_or_nothing, read_file, read_file_bytes, run_command, start_command,
-  write_file,
+  CommandResult, check_all_or_nothing, check_concurrent, read_file, read_file_bytes, run_command,
+  start_command, write_file,
 }
 import ./legacy { Damaged, Legacy, TooManyRecords }
 
@@ -436,13 +437,14 @@ test "HELD isn't saved by a run that's refused or fails a check" with scenarios 
 
 test "whatever fails, HELD is whole, and OUT is never newer than it" with scenarios {
   with_customers(trial, () => {
-    write_file("held", "earlier")
+    if each(false, true) { write_file("held", "") }
+    earlier_held = read_file("held")
     _ = run_command("in expected")
     var exit_code = 0
     simulate(() => { exit_code = run_command("in out --held held").exit_code })
 
     if read_file("out") == "earlier" {
-      expect read_file("held") == "earlier" or read_file("held") == trial_held
+      expect read_file("held") == earlier_held or read_file("held") == trial_held
       expect exit_code > 1
     } else {
       expect read_file("out") == read_file("expected") and read_file("held") == trial_held
@@ -786,7 +788,7 @@ const edited_held = """
   """
 
 fn held_in_use(name: Str, cause: Str = "has other contents") -> Text {
-  "HELD \"{name}\" already exists and {cause}, so delete it or choose another name"
+  "HELD {name} already exists and {cause}, so delete it or choose another name"
 }
 
 test "repeating a command doesn't erase the corrections in HELD" with scenarios {
@@ -796,4 +798,44 @@ test "repeating a command doesn't erase the corrections in HELD" with scenarios 
     expect_refusal("in out --held round1.csv", 2, held_in_use("round1.csv"))
     expect read_file_bytes("round1.csv") == edited_held.bytes
   })
+}
+
+test "a HELD that's empty, or has just what would be saved, is accepted" with scenarios {
+  with_customers(trial, () => {
+    write_file("held", each("", trial_held))
+    expect run_command("in out --held held") == run_command("in plain")
+    expect read_file_bytes("held") == trial_held.bytes and read_file("out") == read_file("plain")
+  })
+}
+
+test "any other file is kept, however little it differs" with scenarios {
+  others: List<List<u8>> = [
+    concat([trial_held, "\n"]),
+    concat([trial_held.trim_suffix("\n")]),
+    concat([trial_held.trim_prefix("\u{feff}")]),
+    concat([trial_held.replace("York", "Hull")]),
+    ['\n'],
+    [0xeb],
+  ]
+  with_customers(trial, () => {
+    contents = each(others)
+    write_file("held", contents)
+    expect_refusal("in out --held held", 2, held_in_use("held"))
+    expect read_file_bytes("held") == contents
+  })
+}
+
+test "a HELD that can't be read is refused, whatever it has" with scenarios {
+  with_customers(trial, () => {
+    contents = each("", trial_held, "corrections")
+    write_file("held", contents)
+    file_details.chmod("held", each(0, 0o200))
+    cause = `can't be read ("held": access is denied)`
+    expect_refusal("in out --held held", 2, held_in_use("held", cause))
+    expect read_file_bytes("held") == contents.bytes
+  })
+}
+
+test "one command, run twice at once, doesn't refuse its own HELD" with scenarios {
+  with_customers(trial, () => check_concurrent("in out --held held", "in out --held held"))
 }

@@ -1,6 +1,6 @@
 #!/bin/sh
-# Runs the built program, $PROGRAM, with each way of naming one file twice. Each such run is refused,
-# and changes nothing.
+# Runs the built program, $PROGRAM, with each way of naming one file twice, or an edited HELD as HELD.
+# Each such run is refused, and changes nothing.
 set -eu
 cp "$(dirname "$0")/../examples/customers.csv" in
 
@@ -63,6 +63,28 @@ done
 for name in report here/report /dev/stdout /dev/fd/1; do
   expect_refusal 'where the report goes' in out --held "$name"
 done
+
+# A HELD may be saved again by any of its names, until it's edited.
+for name in fixes here/fixes fixes_link fixes_hard_link; do
+  expect_exit 1 in /dev/null --held "$name"
+done
+
+sed 's/,1004,/,1005,/' fixes > edited
+cp edited fixes
+ln -f fixes fixes_hard_link
+for name in fixes here/fixes fixes_link fixes_hard_link /dev/fd/3; do
+  expect_refusal "$name.*delete it or choose another name" in out --held "$name" 3<> fixes
+  cmp edited fixes
+done
+
+# A device or a pipe isn't read, which might never end.
+mkfifo pipe
+expect_exit 3 in out --held pipe
+expect_exit 1 in /dev/null --held /dev/zero
+
+# The shell may have opened an empty file for it.
+expect_exit 1 in /dev/null --held /dev/fd/3 3> opened
+grep -q '^5,1004,' opened
 
 # A folder can't be replaced, and then neither is OUT.
 expect_exit 3 in out --held folder
