@@ -839,3 +839,16 @@ test "a HELD that can't be read is refused, whatever it has" with scenarios {
 test "one command, run twice at once, doesn't refuse its own HELD" with scenarios {
   with_customers(trial, () => check_concurrent("in out --held held", "in out --held held"))
 }
+
+test "flat numbers under a title that's nearly street2 refuse the list" with scenarios {
+  (title, shown) = each(
+    ("Street 2", `"Street 2"`),
+    ("street_2", "street_2"),
+    ("street2\u{a0}", "\"street2\u{a0}\""),
+  )
+  with_customers("{header.trim()},{title}\n{ann.trim()},Flat 2\n", () => {
+    message = "the column {shown} would be left out of the addresses, so name it street2"
+    expect_refusal(each("in out", "in out --held held"), 2, message)
+    expect read_file("held") is none
+  })
+}
