@@ -131,6 +131,50 @@ test "other columns are reported and change no customer, whatever they're called
   expect list.ignored_columns == reported.filter_map(name => name)
 }
 
+// A way to type street2, with any characters put in anywhere.
+data Spelling { capitals: [Bool; 7], insertions: List<(u8, Char)> }
+
+fn Spelling.title(self) -> Text {
+  var parts = "street2".char_list().map(char => Text("{char}"))
+  for i, is_capital in @capitals {
+    if is_capital { parts[i] = parts[i].upper_ascii() }
+  }
+
+  for (position, char) in @insertions { parts.insert(Int(position) % (parts.size + 1), "{char}") }
+  parts.join("")
+}
+
+fn expect_flat_is_not_lost(spelling: Spelling, column: Int) {
+  title = spelling.title()
+  var titles = header.split(',').map(name => Text(name)), row: List<Text> = List.filled(5, "x")
+  titles.insert(column, title)
+  row.insert(column, "Flat 2")
+  text = csv_row(titles, 0) + csv_row(row, 0)
+  if title.has('\n') and title.has(',') and stray_quote_line(text) == 1 { return }
+
+  if spelling.insertions.any(((_, char)) => char is 'a'..='z' | 'A'..='Z' | '0'..='9') {
+    expect parse(text).ignored_columns == [title.trim().lower_ascii()]
+  } else if title.trim().lower_ascii() == "street2" {
+    expect parse(text).customers[0].cells[Int(Field.street2)] == "Flat 2"
+  } else {
+    expect (refusal_of(text) else "accepted").ends_with("name it street2")
+
+    with_street2 = csv_row(titles + ["street2"], 0) + csv_row(row + ["Flat 3"], 0)
+    expect parse(with_street2).customers[0].cells[Int(Field.street2)] == "Flat 3"
+  }
+}
+
+// A long run of insertions is likely to have a letter, so every run from the front is tried.
+test "however street2 is typed, its column is read or refused, unless it gains a letter or a digit" (
+  spelling: Spelling,
+  position: u8,
+) {
+  for count in 0..=spelling.insertions.size {
+    start = Spelling { ..spelling, insertions: spelling.insertions[..count] }
+    expect_flat_is_not_lost(start, Int(position) % 6)
+  }
+}
+
 test "a field with two columns is refused, since either might be the one that's meant" {
   name = each(Field.all).name
   titles = Field.all.map(field => Text(field.name)) + [each(Text(name), " {name.upper_ascii()}")]
