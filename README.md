@@ -88,6 +88,11 @@ priority, with widths in bytes, the fields are:
 - **Required:** id (8), name (30), street (30), city (20), postcode (10)
 - **Optional:** street2 (20), company (30), note (30)
 
+Other columns are ignored, and the report names them. But a list with no street2 column is refused if a
+title reads `street2` once case is ignored and only its ASCII letters and digits are counted, as
+`Street 2` and `street_2` do. Name that column `street2`. Other titles, such as `address2`, are still
+ignored, so flat numbers under one of those aren't sent.
+
 A quoted cell may have line breaks, as in an address that's typed on two lines. But two stray quotes,
 such as ditto marks, make the lines between them into one row. So a row refuses the CSV if it runs
 over more than one line and its cells, ignored columns included, hold between them at least as many

@@ -14,6 +14,20 @@ pub data CustomerList {
   ignored_titles: List<Text> = [],
 }
 
+// The title is as it was typed.
+pub data MisnamedStreet2 { title: Text }
+
+MisnamedStreet2 is Shown {
+  fn text(self) -> LogLine {
+    "the column {@title} would be left out of the addresses, so name it street2"
+  }
+}
+
+fn reads_as_street2(title: Str) -> Bool {
+  counted = title.bytes.filter(byte => byte.is_letter() or byte.is_digit())
+  counted.equals_no_case_ascii(Field.street2.name)
+}
+
 fn field_names(is_required: Bool) -> List<Text> {
   Field.all.filter(field => field.is_required == is_required).map(field => Text(field.name))
 }
@@ -27,6 +41,12 @@ pub fn parse(text: Str, keep_ignored: Bool = false) -> CustomerList {
     required: field_names(is_required: true),
     optional: field_names(is_required: false),
   )
+
+  if not names.has(Field.street2.name) {
+    for title in reader.row {
+      if reads_as_street2(title) { fail MisnamedStreet2 { title } }
+    }
+  }
 
   columns = sheet.field_columns(names)
   var kept_columns = List<Size>()

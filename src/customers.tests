@@ -175,6 +175,11 @@ test "however street2 is typed, its column is read or refused, unless it gains a
   }
 }
 
+test "other titles for a flat number are ignored, even with no street2 column" {
+  title = each("address2", "street line 2", "street 3", "street²")
+  expect parse("{header},{title}\n").ignored_columns == [title]
+}
+
 test "a field with two columns is refused, since either might be the one that's meant" {
   name = each(Field.all).name
   titles = Field.all.map(field => Text(field.name)) + [each(Text(name), " {name.upper_ascii()}")]
@@ -293,7 +298,8 @@ data TitleStyle { position: Place, is_in_capitals: Bool, has_spaces: Bool }
 fn OtherList.csv(self) -> Text {
   var row = @other_columns.map(title => Text(title.typed))
   for i, field in Field.all {
-    if not field.is_required and not @optional_columns[i - 5] { continue }
+    is_needed = field.is_required or (field == :street2 and @other_columns.has(:near_miss))
+    if not is_needed and not @optional_columns[i - 5] { continue }
     style = @titles[i]
     name: Text = if style.is_in_capitals { field.name.upper_ascii() } else { field.name }
     row.insert(style.position % (row.size + 1), if style.has_spaces { " {name}\t" } else { name })

@@ -852,3 +852,22 @@ test "flat numbers under a title that's nearly street2 refuse the list" with sce
     expect read_file("held") is none
   })
 }
+
+test "beside a street2 column such a title is ignored, as are address2 and a lone list_id"
+    with scenarios {
+  input = "{header.trim()},street2,street_2,address2,list_id\n{ann.trim()},Flat 2,x,y,z\n"
+  with_customers(input, () => {
+    stdout = """
+      Ignored column: "street_2"
+      Ignored column: "address2"
+      Ignored column: "list_id"
+      Sent: 1, of whom 0 with an optional field shortened
+      Held back: 0
+      Customers on whom the writers differ: 0
+      Trailer's count: 1 (old writer: 1)
+
+      """
+    expect run_command("in out") == CommandResult { stdout }
+    expect read_file("out") == record("{ann_record}   Flat 2") + record("T000000001")
+  })
+}
