@@ -871,3 +871,9 @@ test "beside a street2 column such a title is ignored, as are address2 and a lon
     expect read_file("out") == record("{ann_record}   Flat 2") + record("T000000001")
   })
 }
+
+const use_fixes = "CUSTOMERS has HELD's columns list_line and list_id, so give it with --fixes and the original list"
+
+test "a corrected HELD is refused in place of the list" with scenarios {
+  with_customers(edited_held, () => expect_refusal("in out", 2, use_fixes))
+}
