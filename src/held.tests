@@ -72,7 +72,13 @@ test "a corrected customer keeps their row and list_id, with any problem that th
     == ["2,7,{problem},8,Bo,A,{city},B,C,D,E,'01904"]
 }
 
-// Runs with these corrections, if they're accepted, and then with the HELD that this writes.
+fn is_refused_as_held(input: Str) -> Bool {
+  _ = customers.parse(input) catch e { return "{e}".contains("--fixes") }
+  false
+}
+
+// Runs with these corrections, if they're accepted, and then with the HELD that this writes. That
+// has to be accepted as FIXES, and only as FIXES.
 fn expect_held_is_accepted(input: Str, fix_cells: [Text]) {
   list = customers.parse(input, keep_ignored: true) catch _ { return }
   list_id = quoted(list.customers[0].cells[..1])
@@ -81,8 +87,10 @@ fn expect_held_is_accepted(input: Str, fix_cells: [Text]) {
   current = fixes.apply(rows, list.customers).customers
   export = Export.of(current)
 
-  again = fixes.parse(text(list, current, export), list.customers)
+  held = text(list, current, export)
+  again = fixes.parse(held, list.customers)
   expect Export.of(fixes.apply(again, list.customers).customers).file == export.file
+  expect is_refused_as_held(held)
 }
 
 test "HELD gives back each value and each correction, with just the apostrophes that it had" {
@@ -126,4 +134,28 @@ test "it's accepted back whatever the titles and cells are" (
   input = "{quoted(titles)}\n{quoted(row)}\n"
   expect_held_is_accepted(input, [])
   expect_held_is_accepted(input, fix_cells)
+}
+
+// A title that may be beside the fields' own, once a spreadsheet has moved and restyled HELD's.
+data OtherTitle { name: OtherName, position: u8, is_in_capitals: Bool, has_spaces: Bool }
+
+type OtherName = list_line | list_id | problem | listid
+
+test "a list is taken for HELD just if it has list_line and list_id, wherever and however often" (
+  others: List<OtherTitle>,
+) {
+  var titles = header.split(',').map(name => Text(name))
+  for other in others {
+    name: Text = if other.is_in_capitals { other.name.name.upper_ascii() } else { other.name.name }
+    title: Text = if other.has_spaces { " {name}\t" } else { name }
+    titles.insert(Int(other.position) % (titles.size + 1), title)
+  }
+
+  input = "\u{feff}{quoted(titles)}\n"
+  names = others.map(other => other.name)
+  if names.has(:list_line) and names.has(:list_id) {
+    expect is_refused_as_held(input)
+  } else {
+    expect customers.parse(input).ignored_columns.size == others.size
+  }
 }
