@@ -31,7 +31,8 @@ took 9 seconds and 2.6 GB.
     customer-export CUSTOMERS OUT [--held HELD] [--fixes FIXES]
 
 Save them with `--held`, edit that file in a spreadsheet, and give it back with `--fixes` and the same
-CUSTOMERS. OUT then has the corrected customers in their places among everyone else.
+CUSTOMERS. OUT then has the corrected customers in their places among everyone else. HELD can't
+take the list's place, so CUSTOMERS is refused if it has both a `list_line` and a `list_id` column.
 
 **Don't edit CUSTOMERS between rounds.** A row names its customer only by line and id, and ids may
 repeat or be blank. If another held-back customer with that id moves onto the line, they get the

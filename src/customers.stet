@@ -14,6 +14,14 @@ pub data CustomerList {
   ignored_titles: List<Text> = [],
 }
 
+pub data HeldAsCustomers {}
+
+HeldAsCustomers is Shown {
+  fn text(self) -> LogLine {
+    "CUSTOMERS has HELD's columns list_line and list_id, so give it with --fixes and the original list"
+  }
+}
+
 // The title is as it was typed.
 pub data MisnamedStreet2 { title: Text }
 
@@ -42,6 +50,7 @@ pub fn parse(text: Str, keep_ignored: Bool = false) -> CustomerList {
     optional: field_names(is_required: false),
   )
 
+  if names.has("list_line") and names.has("list_id") { fail HeldAsCustomers {} }
   if not names.has(Field.street2.name) {
     for title in reader.row {
       if reads_as_street2(title) { fail MisnamedStreet2 { title } }

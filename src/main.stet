@@ -5,7 +5,7 @@ import file_details
 import io
 import system
 import ./comparison { Incompatible }
-import ./customers { Customer, CustomerList, MisnamedStreet2 }
+import ./customers { Customer, CustomerList, HeldAsCustomers, MisnamedStreet2 }
 import ./exporting { Export, Misread }
 import ./fixes { BadFix, Corrected, is_corrected }
 import ./held
@@ -166,6 +166,7 @@ fn read_customers(path: Path, keep_ignored: Bool) -> CustomerList {
         message: system.unquoted_line("{problem}"),
       }
       MissingColumn(problem) => Failure { exit: :bad_input, message: "{problem}" }
+      HeldAsCustomers(problem) => Failure { exit: :bad_input, message: "{problem}" }
       MisnamedStreet2(problem) => Failure { exit: :bad_input, message: "{problem}" }
       StrayQuote(problem) => Failure { exit: :bad_input, message: "{problem}" }
       SecondHeader(problem) => Failure { exit: :bad_input, message: "{problem}" }

@@ -16,9 +16,12 @@ fn with_customers(input: Str, scene: fn()) {
 
 fn record(start: Str) -> Text { start.pad_end(179) + "\n" }
 
+fn refused(exit_code: u8, message: Str) -> CommandResult {
+  CommandResult { exit_code, stderr: "customer-export: {message}\n" }
+}
+
 fn expect_refusal(arguments: Str, exit_code: u8, message: Str) {
-  expect run_command(arguments)
-    == CommandResult { exit_code, stderr: "customer-export: {message}\n" }
+  expect run_command(arguments) == refused(exit_code, message)
   expect read_file("out") == "earlier"
 }
 
@@ -378,29 +381,10 @@ test "--held saves those who are held back, and changes neither the file nor the
   })
 }
 
-test "HELD is itself a list of customers" with scenarios {
-  with_customers(trial_held, () => {
-    stdout = """
-      line 2, id "7": HELD BACK: postcode is required, but blank
-        the old writer skipped this customer too
+const use_fixes = "CUSTOMERS has HELD's columns list_line and list_id, so give it with --fixes and the original list"
 
-      line 3, id "123456789": HELD BACK: the id is over 8 bytes, and can't continue
-        the old writer sent this customer
-        id: "123456789"
-          old: "12345678"
-
-      Ignored column: "list_line"
-      Ignored column: "list_id"
-      Ignored column: "problem"
-      Ignored column: "phone"
-      Sent: 0, of whom 0 with an optional field shortened
-      Held back: 2
-      Customers on whom the writers differ: 1
-      Trailer's count: 0 (old writer: 1)
-
-      """
-    expect run_command("in out") == CommandResult { exit_code: 1, stdout }
-  })
+test "HELD is refused as a list of customers" with scenarios {
+  with_customers(trial_held, () => expect_refusal("in out", 2, use_fixes))
 }
 
 test "HELD can't be CUSTOMERS or OUT, even an OUT that doesn't exist yet" with scenarios {
@@ -623,31 +607,15 @@ test "HELD has the marks, and the report doesn't" with scenarios {
   })
 }
 
-test "the marks are ordinary text if HELD is given as CUSTOMERS" with scenarios {
+test "a HELD with marks is refused as CUSTOMERS, and no other is saved" with scenarios {
   with_customers(at_risk_held, () => {
-    stdout = """
-      line 2, id "'007": HELD BACK: city is required, but blank
-        the old writer skipped this customer too
-
-      line 3, id "'=1+1": HELD BACK: street is required, but blank
-        the old writer skipped this customer too
-
-      line 4, id "0": HELD BACK: city is required, but blank
-        the old writer skipped this customer too
-
-      Ignored column: "list_line"
-      Ignored column: "list_id"
-      Ignored column: "problem"
-      Ignored column: "'+phone"
-      Sent: 0, of whom 0 with an optional field shortened
-      Held back: 3
-      Customers on whom the writers differ: 0
-      Trailer's count: 0 (old writer: 0)
-
-      """
-    expect run_command("in out") == CommandResult { exit_code: 1, stdout }
+    expect_refusal(each("in out", "in out --held held"), 2, use_fixes)
+    expect read_file("held") is none
   })
 }
+
+const held_titles =
+  "\u{feff}list_line,list_id,problem,id,name,street,city,postcode,street2,company,note"
 
 // The report on a customer who is held back for a blank postcode.
 fn lacks_postcode(line: Int, id: Str) -> Text {
@@ -674,10 +642,13 @@ test "a cell is marked by how it begins once it's cleaned" with scenarios {
     stdout = List.filled_by(8, i => lacks_postcode(i + 2, values[i])).join("") + totals
     expect run_command("in out --held held") == CommandResult { exit_code: 1, stdout }
 
-    from_held = List.filled_by(8, i => lacks_postcode(i + 2, cells[i])).join("")
-      + ["list_line", "list_id", "problem"].map(name => "Ignored column: \"{name}\"\n").join("")
-      + totals
-    expect run_command("held second") == CommandResult { exit_code: 1, stdout: from_held }
+    problem = `"postcode is required, but blank"`
+    rows = List.filled_by(
+      8,
+      i => "{i + 2},{cells[i]},{problem},{cells[i]},Bo Day,9 Mill Lane,York,,,,\n",
+    )
+    expect read_file("held") == "{held_titles}\n{rows.join("")}"
+    expect run_command("held second") == refused(2, use_fixes)
   })
 }
 
@@ -711,29 +682,14 @@ test "corrections are marked too, and their marks are never sent" with scenarios
       """
     expect run_command("in out --fixes fixes --held held") == CommandResult { exit_code: 1, stdout }
 
-    from_held = """
-      line 2, id "'0042": HELD BACK: city is required, but blank
-        the old writer skipped this customer too
-
-      line 3, id "'=1+1": HELD BACK: street is required, but blank
-        the old writer skipped this customer too
-
-      line 4, id "0": sent
-        company: "'@Home Care of Greater Boston Incorporated"
-          old: "'@Home Care of Greater Boston"
-          new: whole
-
-      Ignored column: "list_line"
-      Ignored column: "list_id"
-      Ignored column: "problem"
-      Ignored column: "'+phone"
-      Sent: 1, of whom 0 with an optional field shortened
-      Held back: 2
-      Customers on whom the writers differ: 1
-      Trailer's count: 2 (old writer: 1)
+    expect read_file("held") == """
+      {held_titles},'+phone
+      3,'007,"city is required, but blank",'0042,Bo Day,9 Mill Lane,,'02139,,,,'+1 617 555 0101
+      4,'=1+1,"street is required, but blank",'=1+1,Cy Fox,,Salem,'01970,,"'-Plus, Ltd",,
+      5,0,,0,Di Gee,4 High St,Boston,'02134,,'@Home Care of Greater Boston Incorporated,,01904 496000
 
       """
-    expect run_command("held second") == CommandResult { exit_code: 1, stdout: from_held }
+    expect run_command("held second") == refused(2, use_fixes)
 
     expect run_command("in third --fixes held") == CommandResult { exit_code: 1, stdout }
     expect read_file("third") == read_file("out")
@@ -871,8 +827,6 @@ test "beside a street2 column such a title is ignored, as are address2 and a lon
     expect read_file("out") == record("{ann_record}   Flat 2") + record("T000000001")
   })
 }
-
-const use_fixes = "CUSTOMERS has HELD's columns list_line and list_id, so give it with --fixes and the original list"
 
 test "a corrected HELD is refused in place of the list" with scenarios {
   with_customers(edited_held, () => expect_refusal("in out", 2, use_fixes))
