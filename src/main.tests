@@ -831,3 +831,15 @@ test "beside a street2 column such a title is ignored, as are address2 and a lon
 test "a corrected HELD is refused in place of the list" with scenarios {
   with_customers(edited_held, () => expect_refusal("in out", 2, use_fixes))
 }
+
+test "a mark that's left on an edited postcode isn't sent" with scenarios {
+  with_customers(header + "4,Di Gee,,Salem,01970\n", () => {
+    postcode = each("12207", "01970-1234")
+    expect run_command("in out --held held").exit_code == 1
+    saved = read_file("held") else ""
+    write_file("held", saved.replace(",,Salem,'01970", ",4 High St,Salem,'{postcode}"))
+    expect run_command("in out --fixes held").exit_code == 0
+    di = "C4       Di Gee                        4 High St                     Salem               "
+    expect read_file("out") == record(di + postcode) + record("T000000001")
+  })
+}
