@@ -14,6 +14,14 @@ fn is_at_risk(value: [u8]) -> Bool {
   first == '0' and value.size >= 2 and value.all(byte => byte.is_digit())
 }
 
+// The cell begins with one or more apostrophes, and then with a sign or a digit. That covers more
+// than the cells that need a mark, since an edit may leave one on a number that no longer does.
+pub spec fn looks_marked(cell: [u8]) -> Bool {
+  cell.find_where(byte => byte != '\'') is some(at)
+    and at > 0
+    and cell[at] is '=' | '+' | '-' | '@' | '0'..='9'
+}
+
 // A value that already looks marked needs a mark too, or it would come back without its apostrophe.
 fn needs_mark(value: Str) -> Bool { is_at_risk(value.bytes[value.bytes.skip(0, "'")..]) }
 
@@ -36,6 +44,8 @@ pub fn marked(value: Str) -> Text {
 
 // Returns a cleaned cell without its mark, or none if it has none.
 pub fn without_mark(cell: Str) -> Str? {
+  claim (result is not none) == looks_marked(cell)
+
   // An apostrophe goes only if HELD would have put it there.
   claim if result is some(value) { is_with_mark(cell, value) }
 
@@ -45,4 +55,12 @@ pub fn without_mark(cell: Str) -> Str? {
 
 pub proof fn every_value_comes_back(value: Str) {
   claim (without_mark(marked(value)) else marked(value)[..]) == value
+}
+
+// The office may add to a marked value, or type another number in its place.
+pub proof fn an_edited_cell_loses_its_mark(value: Str, edited: Str, cell: Str) {
+  require would_be_changed(value) and cell.bytes == ['\''] + edited.bytes
+  require edited.starts_with(value) or edited.bytes.first() is some('0'..='9')
+
+  claim without_mark(cell) == edited
 }
