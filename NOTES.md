@@ -4,8 +4,6 @@
 - **Is a HELD from before the marks still being corrected?** It's accepted, but a value of its own
   that looks marked, such as `'02134`, is read as `02134`, unless the row's `list_id` lacks a mark.
   Today's HELD has just those bytes for a correction to `02134`, so rule 10 leaves no choice.
-- **Should an apostrophe go if it's left on an edited cell?** If `'02139` is changed to `'12139`, that's
-  no longer a mark, and is sent. Dropping every first apostrophe would spoil `'s-Hertogenbosch`.
 
 ## Rules that always hold
 1. A customer who needs no continuation, meaning that every value fits its field once it's cleaned,
@@ -28,7 +26,9 @@
 12. HELD is replaced whole or not at all, and OUT only after it.
 13. No title or cell in HELD begins with `=`, `+`, `-` or `@`, or is only digits with a needless zero
     in front. Such a value gets an apostrophe before it, as a mark.
-14. A mark never reaches OUT or the report from FIXES, and an apostrophe in CUSTOMERS is ordinary text.
+14. A mark never reaches OUT or the report from FIXES, even if its cell was edited. There, a mark is the
+    first of one or more apostrophes that begin a field's cleaned cell, if `=`, `+`, `-`, `@` or a digit
+    from 0 to 9 follows them. Any other apostrophe is ordinary text, as is every one in CUSTOMERS.
 15. A run never replaces an edited HELD, or any other file with different contents that it finds under
     HELD's name. An empty file has none to lose.
 
@@ -60,8 +60,7 @@
   control byte after it. Rule 10 needs that, since FIXES can't have a field twice.
 - Rule 10 also changes the test for a second header in FIXES. It looks at the cleaned cells, and
   doesn't count one that the named customer already has in CUSTOMERS.
-- Rule 10 also needs FIXES to take the marks off, and HELD to mark a value that already looks marked,
-  so `'007` is written `''007`. Any other apostrophe, as in `'t Hooft`, is text in both files.
+- A `list_id` can't have a mark that HELD wouldn't give it, so `'7` doesn't name the id `7`.
 - A `list_id` may have its mark or not. In a row where the mark is missing, a cell that's just as
   CUSTOMERS has it keeps its apostrophe, so an older HELD doesn't change the id `'007` to `007`.
 - A `list_line` may have zeros in front, but no sign.

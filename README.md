@@ -54,13 +54,19 @@ shortened.
 
 **The mark** is an apostrophe that keeps a spreadsheet from running a cell or dropping its zeros, as in
 `'=1+1` and `'02134`. HELD has it, inside any quotes, before each title or cell that begins with `=`,
-`+`, `-` or `@`, or is two or more digits and nothing else and begins with `0`. A value that already
-looks marked gets one more, so `'007` is written `''007`. A spreadsheet may still convert other cells,
-such as `1/2` into a date, and FIXES takes that for a correction. Opening every column as text avoids it.
+`+`, `-` or `@`, or is two or more digits and nothing else and begins with `0`. A spreadsheet may
+still convert other cells, such as `1/2` into a date, and FIXES takes that for a correction. Opening
+every column as text avoids it.
 
-FIXES takes the marks off, so they can be left in or removed. Any other apostrophe is text, as in
-`'t Hooft`, so if you change `'02139` to a postcode that needs no mark, such as `12139`, delete the
-apostrophe too. In CUSTOMERS an apostrophe is always text.
+A cell *looks marked* if, once cleaned, it begins with one or more apostrophes and then `=`, `+`, `-`,
+`@` or a digit from 0 to 9. In FIXES, a field's cell like that loses one apostrophe. So a mark can be
+left in or removed, even if you change `'01970` to `'12207` or `'01970-1234`. There are two limits:
+- **Leave the mark on a value that has its own apostrophe.** HELD gives one more to a value that
+  already looks marked, so `'55` is written `''55`. If you take the mark off `''02134`, `02134` is sent.
+- **Delete the mark if the new value begins with anything else,** such as a letter. That apostrophe is
+  text, as in `'t Hooft`, so one that's left on `'LS1 4AP` is sent.
+
+In CUSTOMERS an apostrophe is always text.
 
 **FIXES** is read by the same rules as CUSTOMERS, and needs `list_line`, `list_id` and all eight
 fields, once each. Other columns are ignored, and rows may be missing or in any order. A row replaces

@@ -3,7 +3,7 @@ import csv
 import ./customers { Customer }
 import ./fields { Field, cleaned, field_count, value_of }
 import ./layout { can_be_sent, is_held_back }
-import ./marks { is_with_mark, marked, without_mark }
+import ./marks { is_with_mark, looks_marked, marked, without_mark }
 import ./sheet
 
 // A row of FIXES, as typed. Once it's accepted, its cells lose any marks.
@@ -50,7 +50,8 @@ fn without_marks(
 ) -> [Text; field_count] {
   // A cell loses nothing but a mark.
   claim every i, cell in result {
-    cell == (old cells)[i] or is_with_mark(value_of((old cells)[i]), cell)
+    typed = value_of((old cells)[i])
+    cell == (old cells)[i] or (looks_marked(typed) and typed.bytes == ['\''] + cell.bytes)
   }
 
   for i, edit cell in cells {

@@ -134,7 +134,7 @@ test "a list_id that has gained or lost anything but its mark is refused" {
 
 test "each cell loses its mark, and keeps any other apostrophe" {
   row = "{each("007", "'007")},'00000008,'t Hooft,\t'-1 ,'=,'02139,'12139,''@Home,'"
-  expect corrected_cells("007", row) == "00000008,'t Hooft,-1,=,02139,'12139,'@Home,'"
+  expect corrected_cells("007", row) == "00000008,'t Hooft,-1,=,02139,12139,'@Home,'"
 }
 
 test "a row from a HELD without marks keeps the apostrophes that CUSTOMERS has" {

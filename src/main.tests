@@ -843,3 +843,59 @@ test "a mark that's left on an edited postcode isn't sent" with scenarios {
     expect read_file("out") == record(di + postcode) + record("T000000001")
   })
 }
+
+test "a second round can be repeated, and its HELD given back" with scenarios {
+  with_customers(two_held, () => {
+    write_file("round1", edited_held)
+    stdout = """
+      line 4, id "'55": HELD BACK: city is required, but blank
+        the old writer skipped this customer too
+
+      Corrected: 1
+      Sent: 2, of whom 0 with an optional field shortened
+      Held back: 1
+      Customers on whom the writers differ: 0
+      Trailer's count: 2 (old writer: 2)
+
+      """
+    expected = CommandResult { exit_code: 1, stdout }
+    for _ in 0..2 {
+      expect run_command("in out --fixes round1 --held round2") == expected
+    }
+
+    // Di has no problem now, and her longer postcode needs no mark.
+    expect read_file("round2") == """
+      {held_titles}
+      3,4,,4,Di Gee,4 High St,Salem,01970-1234,,,
+      4,''55,"city is required, but blank",''55,Ed Hay,5 Elm St,,12207,,,
+
+      """
+    expect run_command("in second --fixes round2") == expected
+    expect read_file("second") == read_file("out")
+  })
+}
+
+// The end of the report, if everyone has a blank field.
+fn totals_with_none_sent(corrected: Int, held_back: Int) -> Text {
+  """
+    Corrected: {corrected}
+    Sent: 0, of whom 0 with an optional field shortened
+    Held back: {held_back}
+    Customers on whom the writers differ: 0
+    Trailer's count: 0 (old writer: 0)
+
+    """
+}
+
+test "a correction loses one apostrophe before a digit, and none before a letter" with scenarios {
+  typed = ["'12207", "''12207", "'0", "'7A", "'t Hooft", "'LS1", "'"]
+  ids = ["12207", "'12207", "0", "7A", "'t Hooft", "'LS1", "'"]
+  bo = "Bo Day,9 Mill Lane,York,"
+  with_customers(header + List.filled_by(7, i => "{i + 1},{bo}\n").join(""), () => {
+    rows = List.filled_by(7, i => "{i + 2},{i + 1},{typed[i]},{bo},,,\n")
+    write_file("fixes", fixes_header + rows.join(""))
+    stdout = List.filled_by(7, i => lacks_postcode(i + 2, ids[i])).join("")
+      + totals_with_none_sent(corrected: 7, held_back: 7)
+    expect run_command("in out --fixes fixes") == CommandResult { exit_code: 1, stdout }
+  })
+}

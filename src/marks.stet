@@ -22,35 +22,36 @@ pub spec fn looks_marked(cell: [u8]) -> Bool {
     and cell[at] is '=' | '+' | '-' | '@' | '0'..='9'
 }
 
-// A value that already looks marked needs a mark too, or it would come back without its apostrophe.
-fn needs_mark(value: Str) -> Bool { is_at_risk(value.bytes[value.bytes.skip(0, "'")..]) }
+fn has_mark(cell: [u8]) -> Bool {
+  claim result == looks_marked(cell)
 
-// The cell is a mark and then the value, which is at risk but for any apostrophes in front.
+  at = cell.skip(0, "'")
+  at > 0 and cell.get(at) is some('=' | '+' | '-' | '@' | '0'..='9')
+}
+
+// The cell is the value with the mark that HELD gives it. A value that already looks marked needs
+// one too, or it would come back without its apostrophe.
 pub spec fn is_with_mark(cell: [u8], value: [u8]) -> Bool {
-  cell == ['\''] + value
-    and would_be_changed(value[value.find_where(byte => byte != '\'') else value.size..])
+  cell == ['\''] + value and (would_be_changed(value) or looks_marked(value))
 }
 
 // Returns the cell for a cleaned value.
 pub fn marked(value: Str) -> Text {
   claim not would_be_changed(result)
 
-  // At most an apostrophe is added, and only where it's needed, unless the value begins with one.
+  // At most an apostrophe is added, and only where it's needed.
   claim result == value or is_with_mark(result, value)
-  claim if not value.starts_with("'") { (result == value) == not would_be_changed(value) }
+  claim (result != value) == (would_be_changed(value) or looks_marked(value))
 
-  if needs_mark(value) { "'" + value } else { value }
+  if is_at_risk(value) or has_mark(value) { "'" + value } else { value }
 }
 
 // Returns a cleaned cell without its mark, or none if it has none.
 pub fn without_mark(cell: Str) -> Str? {
   claim (result is not none) == looks_marked(cell)
+  claim if result is some(value) { cell.bytes == ['\''] + value.bytes }
 
-  // An apostrophe goes only if HELD would have put it there.
-  claim if result is some(value) { is_with_mark(cell, value) }
-
-  value = try cell.strip_prefix("'")
-  if needs_mark(value) { value } else { none }
+  if has_mark(cell) { cell.strip_prefix("'") } else { none }
 }
 
 pub proof fn every_value_comes_back(value: Str) {

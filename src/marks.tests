@@ -4,8 +4,18 @@ test "a formula, or a number with a needless zero, is marked" {
   expect without_mark("'{value}") == value
 }
 
-test "other values aren't, and an apostrophe before one of them is text" {
-  value = each("", "0", "100", "07A", "0 7", "0.5", "0٣", "1=1", "01904 496000", "1/2", "t Hooft")
+test "other values that begin with a digit aren't, but lose a mark that's left on them" {
+  value = each("0", "100", "07A", "0 7", "0.5", "0٣", "1=1", "01904 496000", "1/2", "9")
+  expect marked(value) == value
+  expect without_mark("'{value}") == value
+
+  with_apostrophes = each("'", "''") + value
+  expect marked(with_apostrophes) == "'{with_apostrophes}"
+  expect without_mark("'{with_apostrophes}") == with_apostrophes
+}
+
+test "nor are the rest, and an apostrophe before one of them is text" {
+  value = each("", "t Hooft", "LS1 4AP", ".5", "٣")
   cell = each("", "'", "''") + value
   expect marked(cell) == cell
   expect without_mark(cell) is none

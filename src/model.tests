@@ -245,20 +245,27 @@ data Case { listed: List<Edit>, phone: Kind, extension: List<Symbol>, fix: Chang
 
 type Change = retype(List<Edit>) | amend(Edit) | unedited
 
-fn with_mark(value: Characters) -> Characters {
-  var rest = copy value
+fn begins_with_one_of(value: Characters, choices: Str) -> Bool {
+  value.first() is some(first) and choices.contains(first)
+}
+
+fn looks_marked(cell: Characters) -> Bool {
+  var rest = copy cell
   while rest.first() == "'" { rest.remove(0) }
-  is_formula = ["=", "+", "-", "@"].any(sign => rest.first() == sign)
-  is_number = rest.all(character => "0123456789".contains(character))
-  has_needless_zero = is_number and rest.size >= 2 and rest[0] == "0"
+  rest != cell and begins_with_one_of(rest, "=+-@0123456789")
+}
+
+fn with_mark(value: Characters) -> Characters {
+  is_formula = begins_with_one_of(value, "=+-@")
+  is_number = value.all(character => "0123456789".contains(character))
+  has_needless_zero = is_number and value.size >= 2 and value[0] == "0"
   var cell = copy value
-  if is_formula or has_needless_zero { cell.insert(0, "'") }
+  if is_formula or has_needless_zero or looks_marked(value) { cell.insert(0, "'") }
   cell
 }
 
-// Returns the value for which HELD would have this cell, or else the cell itself.
 fn unmarked(cell: Characters) -> Characters {
-  if not cell.is_empty() and with_mark(copy cell[1..]) == cell { cell[1..] } else { cell }
+  if looks_marked(cell) { cell[1..] } else { cell }
 }
 
 fn cells_with_fix(case: Case, change: Change) -> List<Characters> {
