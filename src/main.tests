@@ -899,3 +899,48 @@ test "a correction loses one apostrophe before a digit, and none before a letter
     expect run_command("in out --fixes fixes") == CommandResult { exit_code: 1, stdout }
   })
 }
+
+test "taking the mark off list_id doesn't undo a correction" with scenarios {
+  with_customers(header + "007,Ann,1 High St,,'02134\n", () => {
+    write_file("round1", fixes_header + "2,'007,'007,Ann,1 High St,Boston,02134,,,\n")
+    expect run_command("in first --fixes round1 --held round2").exit_code == 0
+    saved = read_file("round2") else ""
+    expect saved == "{held_titles}\n2,'007,,'007,Ann,1 High St,Boston,'02134,,,\n"
+
+    write_file("round2", saved.replace("2,'007,,", "2,007,,"))
+    expect run_command("in out --fixes round2").exit_code == 0
+    corrected = "C007     Ann                           1 High St                     Boston              02134"
+    expect read_file("out") == record(corrected) + record("T000000001")
+  })
+}
+
+test "a cell that's just as CUSTOMERS has it loses its mark, whatever list_id has" with scenarios {
+  rows = """
+    007,Ann,1 High St,,'02134
+    008,Bo,2 High St,,'02134
+    009,Cy,3 High St,,'02134
+
+    """
+  with_customers(header + rows, () => {
+    fix_rows = """
+      2,007,'007,Ann,1 High St,,'02134,,,
+      3,'008,'008,Bo,2 High St,,'02134,,,
+      4,009,009,Cy,3 High St,,''02134,,,
+
+      """
+    write_file("fixes", fixes_header + fix_rows)
+    stdout = """
+      line 2, id "007": HELD BACK: city is required, but blank
+        the old writer skipped this customer too
+
+      line 3, id "008": HELD BACK: city is required, but blank
+        the old writer skipped this customer too
+
+      line 4, id "009": HELD BACK: city is required, but blank
+        the old writer skipped this customer too
+
+      {totals_with_none_sent(corrected: 2, held_back: 3)}
+      """
+    expect run_command("in out --fixes fixes") == CommandResult { exit_code: 1, stdout }
+  })
+}
