@@ -34,6 +34,15 @@ pub spec fn may_correct(fix: Fix, customer: Customer) -> Bool {
     and not can_be_sent(customer.cells)
 }
 
+// What a cell of FIXES stands for depends on that cell alone.
+spec fn stands_for(typed: Str, cell: Str) -> Bool {
+  if looks_marked(value_of(typed)) {
+    value_of(typed).bytes == ['\''] + cell.bytes
+  } else {
+    cell == typed
+  }
+}
+
 // `listed` is in order of line.
 fn find_customer(listed: [Customer], list_line: Str) -> Size? {
   line = try cleaned(list_line).parse_digits(10)
@@ -68,6 +77,11 @@ fn add_fix(edit fixes: Fixes, take fix: Fix, listed: [Customer]) {
   // No row takes the place of an earlier one.
   claim every index, earlier in old fixes { fixes.get(index) == earlier }
   claim if succeeds { fixes.size == (old fixes).size + 1 }
+
+  // A correction is its row's cells less their marks, whatever its list_id and CUSTOMERS have.
+  claim every index, added in fixes {
+    (old fixes).has(index) or every i, cell in added.cells { stands_for((old fix).cells[i], cell) }
+  }
 
   index = find_customer(listed, fix.list_line) else fail Fault.no_customer
   cells = listed[index].cells

@@ -298,16 +298,7 @@ fn expect_corrections_match_model(cases: [Case]) {
         typed = cells_with_fix(case, change)
         list_id = if case.marks_id { with_mark(listed[0]) } else { cells[0] }
         fix_rows = "{line}," + quoted_row([list_id] + typed) + fix_rows
-        lacks_mark = value_of(list_id) != with_mark(listed[0])
-        for field, cell in typed {
-          value = value_of(cell)
-          values[field] = if lacks_mark and value == listed[field] {
-            value
-          } else {
-            unmarked(value)
-          }
-        }
-
+        values = typed.map(cell => unmarked(value_of(cell)))
         if values != listed { changed += 1 }
       }
 
