@@ -1,9 +1,7 @@
 # Notes
 
 ## Open questions
-- **Is a HELD from before the marks still being corrected?** It's accepted, but a value of its own
-  that looks marked, such as `'02134`, is read as `02134`, unless the row's `list_id` lacks a mark.
-  Today's HELD has just those bytes for a correction to `02134`, so rule 10 leaves no choice.
+None.
 
 ## Rules that always hold
 1. A customer who needs no continuation, meaning that every value fits its field once it's cleaned,
@@ -31,6 +29,7 @@
     from 0 to 9 follows them. Any other apostrophe is ordinary text, as is every one in CUSTOMERS.
 15. A run never replaces an edited HELD, or any other file with different contents that it finds under
     HELD's name. An empty file has none to lose.
+16. A correction means the same whether or not its `list_id` has its mark.
 
 ## Other rules
 - Both writers clean values: they turn ASCII control bytes, such as line breaks, into spaces, and
@@ -61,8 +60,6 @@
 - Rule 10 also changes the test for a second header in FIXES. It looks at the cleaned cells, and
   doesn't count one that the named customer already has in CUSTOMERS.
 - A `list_id` can't have a mark that HELD wouldn't give it, so `'7` doesn't name the id `7`.
-- A `list_id` may have its mark or not. In a row where the mark is missing, a cell that's just as
-  CUSTOMERS has it keeps its apostrophe, so an older HELD doesn't change the id `'007` to `007`.
 - A `list_line` may have zeros in front, but no sign.
 - A malformed row of FIXES is named by the line on which it begins, and one of CUSTOMERS by the line
   on which it goes wrong.

@@ -77,7 +77,8 @@ without its mark.
 
 A row refuses the run if no customer begins on its `list_line`, if its `list_id` isn't that customer's
 id, with or without its mark, if CUSTOMERS alone would send them, or if an earlier row names them. The
-message gives the line of FIXES on which the first bad row begins.
+message gives the line of FIXES on which the first bad row begins. Whether `list_id` has its mark
+changes nothing else.
 
 Neither HELD nor OUT can be CUSTOMERS, FIXES, the other one or where the report goes, though outputs
 may share a terminal or /dev/null. HELD is saved first, and if it can't be, OUT is left as it was.

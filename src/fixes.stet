@@ -50,23 +50,11 @@ fn find_customer(listed: [Customer], list_line: Str) -> Size? {
   if listed.get(index)?.line == line { index } else { none }
 }
 
-// A row whose list_id lacks its mark may be from a HELD that had none. An apostrophe that came from
-// CUSTOMERS is then text.
-fn without_marks(
-  take cells: [Text; field_count],
-  listed: [Text; field_count],
-  id_lacks_mark: Bool,
-) -> [Text; field_count] {
-  // A cell loses nothing but a mark.
-  claim every i, cell in result {
-    typed = value_of((old cells)[i])
-    cell == (old cells)[i] or (looks_marked(typed) and typed.bytes == ['\''] + cell.bytes)
-  }
+fn without_marks(take cells: [Text; field_count]) -> [Text; field_count] {
+  claim every i, cell in result { stands_for((old cells)[i], cell) }
 
-  for i, edit cell in cells {
-    typed = cleaned(cell)
-    if id_lacks_mark and typed == cleaned(listed[i]) { continue }
-    if without_mark(typed) is some(value) { cell = value }
+  for edit cell in cells {
+    if without_mark(cleaned(cell)) is some(value) { cell = value }
   }
 
   cells
@@ -90,7 +78,7 @@ fn add_fix(edit fixes: Fixes, take fix: Fix, listed: [Customer]) {
   if list_id != id and list_id != marked(id) { fail Fault.wrong_id }
   if not is_held_back(cells) { fail Fault.not_held_back }
   if fixes.has(index) { fail Fault.repeated }
-  fixes[index] = Fix { ..fix, cells: without_marks(fix.cells, cells, list_id != marked(id)) }
+  fixes[index] = Fix { ..fix, cells: without_marks(fix.cells) }
 }
 
 // HELD has to be accepted, but it cleans a customer's cells and puts them beside their corrections,

@@ -137,8 +137,9 @@ test "each cell loses its mark, and keeps any other apostrophe" {
   expect corrected_cells("007", row) == "00000008,'t Hooft,-1,=,02139,12139,'@Home,'"
 }
 
-test "a row from a HELD without marks keeps the apostrophes that CUSTOMERS has" {
+test "a cell loses its mark even if CUSTOMERS has it too, and whether or not list_id has one" {
   id = each("007", "'007")
-  cells = "{id},Bo,2 Low St,Boston,'02134,,,"
-  expect corrected_cells(id, "{id},{cells}") == cells
+  list_id = each("", "'") + id
+  expect corrected_cells(id, "{list_id},{id},Bo,2 Low St,Boston,'02134,,,")
+    == "007,Bo,2 Low St,Boston,02134,,,"
 }
