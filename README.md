@@ -155,8 +155,11 @@ that character, where the old writer would cut into it, and is reported as short
   hold back, and it never takes an earlier one's place. It changes only that customer's eight fields,
   so everyone whom CUSTOMERS alone would send keeps their values.
 - Marking a value never leaves it beginning with `=`, `+`, `-` or `@`, or as digits with a needless
-  zero. It adds at most one apostrophe, and only where the rule above says, and taking the mark off
-  gives the value back. No other apostrophe is taken for a mark.
+  zero. It adds one apostrophe just where the rules above say, and taking the mark off gives the value
+  back.
+- When a row is accepted, each field's cell loses one apostrophe if it looks marked, and is otherwise
+  left as it was read, whatever `list_id` and CUSTOMERS have. So a value that was marked for a
+  spreadsheet's sake still loses its mark if it's added to, or changed to begin with a digit.
 
 **Proved about a run**
 - The customers picked for the report are just those who are held back or have an overlong value.
@@ -164,12 +167,14 @@ that character, where the old writer would cut into it, and is reported as short
   their corrections, and with a problem just if they're still held back.
 - Only HELD and OUT are saved, in that order, and only once the two checks below have passed. OUT is
   made from all the customers and corrections that were read.
+- HELD is saved only if the run's last look under that name found no ordinary file, an empty one, or
+  just the bytes to be saved.
 - A run ends without an error only once OUT is saved and its report printed. It counts as "all sent"
   just when nobody was held back.
 
 **Where the proofs stop**
 - Reading the CSVs is only tested. So it isn't proved that every row is found, or that a correction
-  has the values that were typed in its row, less their marks.
+  is made from the right cells of its row.
 - Writing the report and HELD is only tested. So it isn't proved that everyone who was picked appears
   in them, or that HELD marks every title and cell that needs it.
 - Stet's Unicode library decides where characters start. If it's right, it's proved that no character
@@ -190,13 +195,17 @@ that character, where the old writer would cut into it, and is reported as short
   of all lengths, control bytes, spaces around values and characters too wide for a continuation.
   That's what shows that the printed report names everyone who was held back or shortened.
 - So are runs with corrections, along with HELD and the count of those corrected. That's what shows
-  that a good correction is accepted, and that everyone else's records stay the same.
+  that a good correction is accepted, with or without the mark on its `list_id`, and that everyone
+  else's records stay the same.
 - HELD, given back unedited, is accepted and gives the same OUT. That's tried on generated titles and
   cells, with the columns' names typed as values, and with values and corrections that have marks or
   apostrophes of their own. No real spreadsheet is tried.
 - If every line is one customer with the right number of commas, stray quotes make nobody vanish.
   That's tried with every pair of them in small lists, and with generated runs of more.
 - Two joined lists are refused at the second header, on generated pairs of lists.
+- HELD is refused as CUSTOMERS, and so is a list whose street2 title is only nearly right. Both are
+  tried on generated titles.
+- A file under HELD's name that's empty, or has just the bytes to be saved, doesn't refuse the run.
 - Accents, flags, joined emoji and Korean and Indic syllables stay in one piece.
 - The C module, reading the CSVs, the reason that's given for a hold or a refusal, and the exit codes.
 - An output is refused if it's an input, the other output, or the file or pipe that the report goes
