@@ -150,9 +150,9 @@ fn expect_flat_is_not_lost(spelling: Spelling, column: Int) {
   titles.insert(column, title)
   row.insert(column, "Flat 2")
   text = csv_row(titles, 0) + csv_row(row, 0)
-  if title.has('\n') and title.has(',') and stray_quote_line(text) == 1 { return }
-
-  if spelling.insertions.any(((_, char)) => char is 'a'..='z' | 'A'..='Z' | '0'..='9') {
+  if title.has('\n') and title.count(",") + 1 >= titles.size {
+    expect stray_quote_line(text) == 1
+  } else if spelling.insertions.any(((_, char)) => char is 'a'..='z' | 'A'..='Z' | '0'..='9') {
     expect parse(text).ignored_columns == [title.trim().lower_ascii()]
   } else if title.trim().lower_ascii() == "street2" {
     expect parse(text).customers[0].cells[Int(Field.street2)] == "Flat 2"
@@ -173,6 +173,11 @@ test "however street2 is typed, its column is read or refused, unless it gains a
     start = Spelling { ..spelling, insertions: spelling.insertions[..count] }
     expect_flat_is_not_lost(start, Int(position) % 6)
   }
+}
+
+test "so it is with a line break and commas, on either side of the limit for a stray quote" {
+  insertions: List<(u8, Char)> = List.filled(each(0..=6), (u8(0), ',')) + [(0, '\n')]
+  expect_flat_is_not_lost(Spelling { capitals: [false; 7], insertions }, each(0..6))
 }
 
 test "other titles for a flat number are ignored, even with no street2 column" {
