@@ -20,30 +20,25 @@ None.
    alone would send is written just as before.
 10. Everyone held back is in HELD. Given back unedited as FIXES, with the same CUSTOMERS, HELD is
     accepted and gives the same OUT as the run that wrote it.
-11. No output replaces an input or another output, and exits 2 and 4 save nothing.
+11. No output replaces an input or another output. Nor does HELD replace a file with different
+    contents, such as an edited HELD, though an empty file has none to lose. Exits 2 and 4 save nothing.
 12. HELD is replaced whole or not at all, and OUT only after it.
 13. No title or cell in HELD begins with `=`, `+`, `-` or `@`, or is only digits with a needless zero
-    in front. Such a value gets an apostrophe before it, as a mark.
-14. A mark never reaches OUT or the report from FIXES, even if its cell was edited. There, a mark is the
-    first of one or more apostrophes that begin a field's cleaned cell, if `=`, `+`, `-`, `@` or a digit
-    from 0 to 9 follows them. Any other apostrophe is ordinary text, as is every one in CUSTOMERS.
-15. A run never replaces an edited HELD, or any other file with different contents that it finds under
-    HELD's name. An empty file has none to lose.
-16. A correction means the same whether or not its `list_id` has its mark.
+    in front, because such a value gets a mark. A mark, as README.md defines it, never reaches OUT or
+    the report from FIXES, even if its cell was edited, and a correction means the same whether or not
+    its `list_id` has one. Any other apostrophe is ordinary text, as is every one in CUSTOMERS.
 
 ## Other rules
 - Both writers clean values: they turn ASCII control bytes, such as line breaks, into spaces, and
   drop the spaces around a value. That doesn't count as shortening, and isn't reported.
 - Other white space and invisible characters, such as a no-break or zero-width space, U+0085 or
-  U+2028, are text, as they were for the old writer. A value that has only those isn't blank.
+  U+2028, are text. A value that has only those isn't blank.
 - The old writer skips a customer with a blank required field, so rule 1 holds for them too.
-- Values are cut at the last whole character that fits, and not between words.
 - Spaces inside a value are kept and take up room, so a continuation may have nothing else.
 - A company or note is shortened at a character that's too wide for a continuation, even if that
   spends a continuation on the space before it.
 - Shortening a company or note doesn't change the exit code.
 - street2 is given as the reason for a hold only if no other reason applies.
-- Customers keep their order. Repeated ids are written, as they were by the old writer.
 - Column names ignore case and the spaces around them. Other columns are ignored, even if their
   names repeat, and the report names them. A field with two columns refuses the CSV.
 - One malformed row, or any text that isn't UTF-8, refuses the whole CSV.
@@ -51,9 +46,7 @@ None.
   even if the row's length is wrong too.
 - A line ends with LF or CR LF. A lone CR in a quoted cell doesn't make its row run over two lines.
 - A list with only a header gives a file of no customers.
-- OUT is replaced, even if everyone is held back, but never if it's the CSV itself.
-- OUT is refused if it's the file or pipe that the report goes to. A terminal or /dev/null may take
-  both.
+- OUT is replaced even if everyone is held back.
 - A file of more than 999,999,999 records is refused, since its trailer couldn't count them.
 - HELD leaves out an ignored column whose cleaned title is a field's name, such as `name` with a
   control byte after it. Rule 10 needs that, since FIXES can't have a field twice.
