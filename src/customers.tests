@@ -1,3 +1,4 @@
+import ./helpers { quoted_row, refusal_of }
 import ./sheet { MissingColumn, SecondHeader, StrayQuote }
 
 const header = "id,name,street,city,postcode"
@@ -34,19 +35,8 @@ test "a row of the wrong length, or a repeated column, is refused" {
   expect parse("{header},Name\n") fails csv.ParseError { kind: :duplicate_column, .. }
 }
 
-fn csv_row(cells: [Text], first_column: Int) -> Text {
-  reordered = cells[first_column..] + cells[..first_column]
-  reordered.map(cell => "\"" + cell.replace("\"", "\"\"") + "\"").join(",") + "\r\n"
-}
-
-fn stray_quote_line(text: Str) -> Int? {
-  _ = parse(text) catch StrayQuote(refusal) { return refusal.line }
-  none
-}
-
-fn refusal_of(text: Str) -> Text? {
-  _ = parse(text) catch e { return "{e}" }
-  none
+fn starting_at(cells: [Text], first_column: Int) -> List<Text> {
+  cells[first_column..] + cells[..first_column]
 }
 
 // README.md's rules for a row that's as long as the header, which refuse even an honest one.
@@ -65,15 +55,17 @@ test "every row is one customer, with its cells as typed, whichever column is fi
   first: Field,
 ) {
   names = Field.all.map(field => Text(field.name))
-  text = csv_row(names, Int(first)) + rows.map(row => csv_row(row, Int(first))).join("")
+  var text = quoted_row(starting_at(names, Int(first))) + "\r\n"
+  for row in rows { text.add(quoted_row(starting_at(row, Int(first))) + "\r\n") }
+
   var line = 2
   for row in rows {
     if expected_refusal(row, line) is some(refusal) {
-      expect refusal_of(text) == refusal
+      expect refusal_of(() => parse(text)) == refusal
       return
     }
 
-    line += csv_row(row, 0).count("\n")
+    line += 1 + quoted_row(row).count("\n")
   }
 
   expect parse(text).customers.map(customer => customer.cells) == rows
@@ -120,9 +112,9 @@ test "other columns are reported and change no customer, whatever they're called
     reported.insert(at, Text(extra.title.reported))
   }
 
-  text = csv_row(titles, 0) + csv_row(row, 0)
+  text = "{quoted_row(titles)}\r\n{quoted_row(row)}\r\n"
   if expected_refusal(row, 2) is some(refusal) {
-    expect refusal_of(text) == refusal
+    expect refusal_of(() => parse(text)) == refusal
     return
   }
 
@@ -149,17 +141,17 @@ fn expect_flat_is_not_lost(spelling: Spelling, column: Int) {
   var titles = header.split(',').map(name => Text(name)), row: List<Text> = List.filled(5, "x")
   titles.insert(column, title)
   row.insert(column, "Flat 2")
-  text = csv_row(titles, 0) + csv_row(row, 0)
+  text = "{quoted_row(titles)}\r\n{quoted_row(row)}\r\n"
   if title.has('\n') and title.count(",") + 1 >= titles.size {
-    expect stray_quote_line(text) == 1
+    expect parse(text) fails StrayQuote { line: 1 }
   } else if spelling.insertions.any(((_, char)) => char is 'a'..='z' | 'A'..='Z' | '0'..='9') {
     expect parse(text).ignored_columns == [title.trim().lower_ascii()]
   } else if title.trim().lower_ascii() == "street2" {
     expect parse(text).customers[0].cells[Int(Field.street2)] == "Flat 2"
   } else {
-    expect (refusal_of(text) else "accepted").ends_with("name it street2")
+    expect refusal_of(() => parse(text)).ends_with("name it street2")
 
-    with_street2 = csv_row(titles + ["street2"], 0) + csv_row(row + ["Flat 3"], 0)
+    with_street2 = "{quoted_row(titles + ["street2"])}\r\n{quoted_row(row + ["Flat 3"])}\r\n"
     expect parse(with_street2).customers[0].cells[Int(Field.street2)] == "Flat 3"
   }
 }
@@ -188,7 +180,7 @@ test "other titles for a flat number are ignored, even with no street2 column" {
 test "a field with two columns is refused, since either might be the one that's meant" {
   name = each(Field.all).name
   titles = Field.all.map(field => Text(field.name)) + [each(Text(name), " {name.upper_ascii()}")]
-  text = csv_row(titles, each(0, 8))
+  text = quoted_row(starting_at(titles, each(0, 8))) + "\r\n"
   expect parse(text) fails csv.ParseError { line: 1, kind: :duplicate_column }
 }
 
@@ -265,18 +257,23 @@ test "a row on several lines is refused once its cells, even ignored ones, have 
   in_phone = each(0..=6)
   line_break = each("", "\r", "\n", "\r\n", "\n\n")
   row = ["1", "A{line_break}B", ",".repeat(in_street), "C", "D", ",".repeat(in_phone)]
-  expected: Int? = if line_break.has('\n') and in_street + in_phone >= 5 { 3 } else { none }
-  expect stray_quote_line("{header},phone\n\n{csv_row(row, 0)}") == expected
+  text = "{header},phone\n\n{quoted_row(row)}\r\n"
+  if line_break.has('\n') and in_street + in_phone >= 5 {
+    expect parse(text) fails StrayQuote { line: 3 }
+  } else {
+    expect parse(text).customers.size == 1
+  }
 }
 
 test "ditto marks in different columns are named as the cause, and not the row's length" {
-  expect stray_quote_line("{header}\n1,A,\",C,D\n2,A,B,\",D\n") == 2
+  expect parse("{header}\n1,A,\",C,D\n2,A,B,\",D\n") fails StrayQuote { line: 2 }
 }
 
 test "a header that swallows a customer is refused, even if it gains columns by that" {
   start = each("", "\u{feff}\n")
   customer = each("1,Ann,1 High St,Leeds,LS1,\"", "\",Ann,1 High St,Leeds,LS1,0113")
-  expect stray_quote_line("{start}{header},\"\n{customer}\n\n") == 1 + start.count("\n")
+  line = 1 + start.count("\n")
+  expect parse("{start}{header},\"\n{customer}\n\n") fails StrayQuote { line }
 }
 
 test "a column's title may be typed on two lines" {
@@ -310,10 +307,11 @@ fn OtherList.csv(self) -> Text {
     row.insert(style.position % (row.size + 1), if style.has_spaces { " {name}\t" } else { name })
   }
 
-  mark = if @has_byte_order_mark { "\u{feff}" } else { "" }
+  start = if @has_byte_order_mark { "\u{feff}" } else { "" }
   quote = if @quotes_titles { "\"" } else { "" }
   end = if @ends_lines_with_cr { "\r\n" } else { "\n" }
-  mark + row.map(title => quote + title + quote).join(",") + end + row.map(_ => "x").join(",") + end
+  titles = row.map(title => quote + title + quote).join(",")
+  start + titles + end + row.map(_ => "x").join(",") + end
 }
 
 test "two lists that are each accepted are refused when joined, at the second one's header" (
@@ -322,18 +320,17 @@ test "two lists that are each accepted are refused when joined, at the second on
 ) {
   expect parse(first.csv()).customers.size == 1 and parse(second.csv()).customers.size == 1
   for appended in [first, second] {
-    refusal = refusal_of(first.csv() + appended.csv()) else "accepted"
+    refusal = refusal_of(() => parse(first.csv() + appended.csv()))
     expect refusal.contains("line 3 seems to be a second header")
   }
 }
 
 test "a row that lacks any one of the required names is a customer" {
   missing = each(0..5)
-  var row = Field.all.map(field => Text(field.name))
+  titles = Field.all.map(field => Text(field.name))
+  var row = copy titles
   row[missing] = each(Text(""), "{row[missing]}s", row[(missing + 1) % 5])
-  expect parse(
-    csv_row(Field.all.map(field => Text(field.name)), 0) + csv_row(row, 0)
-  ).customers.size == 1
+  expect parse("{quoted_row(titles)}\r\n{quoted_row(row)}\r\n").customers.size == 1
 }
 
 test "the names count in ignored columns too" {
@@ -359,6 +356,7 @@ test "of several bad rows, the first is named" {
     "5,A\"A,B,C,D",
   ]
   start = "{header}\n1,\"A\nA\",B,C,D\n\n{each(bad_rows)}\n"
-  refusal = refusal_of(start) else "accepted"
-  expect refusal.contains("line 5") and refusal_of(start + each(bad_rows)) == refusal
+  refusal = refusal_of(() => parse(start))
+  longer = start + each(bad_rows)
+  expect refusal.contains("line 5") and refusal_of(() => parse(longer)) == refusal
 }

@@ -1,4 +1,5 @@
 import ./customers
+import ./helpers { refusal_of }
 import ./sheet { MissingColumn, SecondHeader, StrayQuote }
 
 // Ann can be sent, and the others can't. They begin on lines 2, 3, 6 and 7.
@@ -77,11 +78,6 @@ test "a second header, stray quotes and a row of the wrong length are refused as
   expect fixes_for("{header}\n3,7") fails csv.ParseError { line: 2, kind: :wrong_cell_count }
 }
 
-fn refusal_of(text: Str) -> Text {
-  _ = fixes_for(text) catch e { return "{e}" }
-  "accepted"
-}
-
 test "the first bad row is named by the line on which it begins, whatever is wrong with it" {
   bad_rows: List<Text> = [
     "9,7,{new_cells}",
@@ -96,8 +92,9 @@ test "the first bad row is named by the line on which it begins, whatever is wro
     "7,,\"a\nb\",\"c",
   ]
   start = "{header}\n3,7,{new_cells}\"a\nb\"\n\n{each(bad_rows)}\n"
-  expect refusal_of(start).contains("line 5")
-  expect refusal_of(start + each(bad_rows)).contains("line 5")
+  longer = start + each(bad_rows)
+  expect refusal_of(() => fixes_for(start)).contains("line 5")
+  expect refusal_of(() => fixes_for(longer)).contains("line 5")
 }
 
 test "a row replaces all eight fields, and a blank cell blanks one" {

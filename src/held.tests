@@ -1,5 +1,6 @@
-import ./customers
+import ./customers { HeldAsCustomers }
 import ./fixes
+import ./helpers { quoted_row }
 
 const header = "id,name,street,city,postcode"
 const own_titles = "list_line,list_id,problem,id,name,street,city,postcode,street2,company,note"
@@ -9,7 +10,7 @@ fn held_for(input: Str) -> Text {
   text(list, list.customers, Export.of(list.customers))
 }
 
-test "with nobody held back, there's just the mark and the header" {
+test "with nobody held back, there's just the byte-order mark and the header" {
   expect held_for("{header},Phone\n1,Ann,1 High St,Leeds,LS1,0113\n")
     == "\u{feff}{own_titles},Phone\n"
 }
@@ -72,17 +73,12 @@ test "a corrected customer keeps their row and list_id, with any problem that th
     == ["2,7,{problem},8,Bo,A,{city},B,C,D,E,'01904"]
 }
 
-fn is_refused_as_held(input: Str) -> Bool {
-  _ = customers.parse(input) catch e { return "{e}".contains("--fixes") }
-  false
-}
-
 // Runs with these corrections, if they're accepted, and then with the HELD that this writes. That
 // has to be accepted as FIXES, and only as FIXES.
 fn expect_held_is_accepted(input: Str, fix_cells: [Text]) {
   list = customers.parse(input, keep_ignored: true) catch _ { return }
-  list_id = quoted(list.customers[0].cells[..1])
-  fix_row: Text = if fix_cells.is_empty() { "" } else { "2,{list_id},,{quoted(fix_cells)}" }
+  list_id = quoted_row(list.customers[0].cells[..1])
+  fix_row: Text = if fix_cells.is_empty() { "" } else { "2,{list_id},,{quoted_row(fix_cells)}" }
   rows = fixes.parse("{own_titles}\n{fix_row}", list.customers) catch _ { return }
   current = fixes.apply(rows, list.customers).customers
   export = Export.of(current)
@@ -90,7 +86,7 @@ fn expect_held_is_accepted(input: Str, fix_cells: [Text]) {
   held = text(list, current, export)
   again = fixes.parse(held, list.customers)
   expect Export.of(fixes.apply(again, list.customers).customers).file == export.file
-  expect is_refused_as_held(held)
+  expect customers.parse(held) fails HeldAsCustomers {}
 }
 
 test "HELD gives back each value and each correction, with just the apostrophes that it had" {
@@ -100,10 +96,6 @@ test "HELD gives back each value and each correction, with just the apostrophes 
   current = [Customer { ..list.customers[0], cells: [each(values); 8] }]
   again = fixes.parse(text(list, current, Export.of(current)), list.customers)
   expect fixes.apply(again, list.customers).customers == current
-}
-
-fn quoted(cells: [Text]) -> Text {
-  cells.map(cell => "\"{cell.replace("\"", "\"\"")}\"").join(",")
 }
 
 // Neither file has a second header, but HELD brings their cells together and cleans them.
@@ -119,7 +111,7 @@ test "HELD is accepted back wherever the required fields' names were typed as va
     }
   }
 
-  input = "{header},a,b,c,d,e\n{quoted(listed)}\n"
+  input = "{header},a,b,c,d,e\n{quoted_row(listed)}\n"
   expect_held_is_accepted(input, [])
   expect_held_is_accepted(input, fix_cells)
 }
@@ -131,7 +123,7 @@ test "it's accepted back whatever the titles and cells are" (
 ) {
   titles = header.split(',').map(name => Text(name)) + ignored.map(column => column.0)
   row = cells[..].map(cell => cell) + ignored.map(column => column.1)
-  input = "{quoted(titles)}\n{quoted(row)}\n"
+  input = "{quoted_row(titles)}\n{quoted_row(row)}\n"
   expect_held_is_accepted(input, [])
   expect_held_is_accepted(input, fix_cells)
 }
@@ -151,10 +143,10 @@ test "a list is taken for HELD just if it has list_line and list_id, wherever an
     titles.insert(Int(other.position) % (titles.size + 1), title)
   }
 
-  input = "\u{feff}{quoted(titles)}\n"
+  input = "\u{feff}{quoted_row(titles)}\n"
   names = others.map(other => other.name)
   if names.has(:list_line) and names.has(:list_id) {
-    expect is_refused_as_held(input)
+    expect customers.parse(input) fails HeldAsCustomers {}
   } else {
     expect customers.parse(input).ignored_columns.size == others.size
   }

@@ -1,8 +1,7 @@
 // These tests call the real C code, in its sandbox.
+import ./helpers { file_of, record }
 
 fn named(name: Str) -> [Text; 8] { ["17", name, "1 High St", "Leeds", "LS1 4AP", "", "", ""] }
-
-fn record(start: Str) -> Text { start.pad_end(179) + "\n" }
 
 fn name_column(name: Str) -> List<u8> { copy Legacy.write([named(name)]).bytes[9..39] }
 
@@ -32,11 +31,6 @@ test "a customer with a blank required field is skipped, and isn't counted" {
   written = Legacy.write([named(" \n"), named("Ann"), named("")])
   expect written.skipped == [0, 2]
   expect written.bytes == Legacy.write([named("Ann")]).bytes
-}
-
-// Each record is padded, and a trailer with the right count is added.
-fn file_of(starts: [Text]) -> Text {
-  starts.map(start => record(start)).join("") + record("T{starts.size.zero_pad(9)}")
 }
 
 const ann = "C17      Ann"

@@ -4,6 +4,7 @@ import server/scenarios {
   CommandResult, check_all_or_nothing, check_concurrent, read_file, read_file_bytes, run_command,
   start_command, write_file,
 }
+import ./helpers { file_of, record }
 import ./legacy { Damaged, Legacy, TooManyRecords }
 
 const header = "id,name,street,city,postcode\n"
@@ -13,8 +14,6 @@ const ann = "1,Ann Lee,1 High St,Leeds,LS1 4AP\n"
 fn with_customers(input: Str, scene: fn()) {
   scenarios.run(main, autostart: false, files: [("in", input), ("out", "earlier")], scene)
 }
-
-fn record(start: Str) -> Text { start.pad_end(179) + "\n" }
 
 fn refused(exit_code: u8, message: Str) -> CommandResult {
   CommandResult { exit_code, stderr: "customer-export: {message}\n" }
@@ -38,7 +37,7 @@ test "the file is saved, and the report is printed" with scenarios {
 
       """
     expect run_command("in out") == CommandResult { stdout }
-    expect read_file("out") == record(ann_record) + record("T000000001")
+    expect read_file("out") == file_of([ann_record])
   })
 }
 
@@ -46,21 +45,21 @@ test "if anyone is held back, the rest are saved and the exit code is 1" with sc
   with_customers(header + "2,Bo,,York,YO1\n" + ann, () => {
     ran = run_command("in out")
     expect ran.exit_code == 1 and ran.stdout.starts_with(`line 2, id "2": HELD BACK`)
-    expect read_file("out") == record(ann_record) + record("T000000001")
+    expect read_file("out") == file_of([ann_record])
   })
 }
 
 test "a list with only a header gives a file of no customers" with scenarios {
   with_customers(header, () => {
     expect run_command("in out").exit_code == 0
-    expect read_file("out") == record("T000000000")
+    expect read_file("out") == file_of([])
   })
 }
 
 test "a list that's cut off inside its last cell is taken as it is" with scenarios {
   with_customers(header + ann.trim_suffix("1 4AP\n"), () => {
     expect run_command("in out").exit_code == 0
-    expect read_file("out") == record(ann_record.trim_suffix("1 4AP")) + record("T000000001")
+    expect read_file("out") == file_of([ann_record.trim_suffix("1 4AP")])
   })
 }
 
@@ -68,7 +67,7 @@ test "a misspelled column is left out of the file, and named in the report" with
   with_customers("compnay," + header + "Acme," + ann, () => {
     ran = run_command("in out")
     expect ran.exit_code == 0 and ran.stdout.lines()[0] == `Ignored column: "compnay"`
-    expect read_file("out") == record(ann_record) + record("T000000001")
+    expect read_file("out") == file_of([ann_record])
   })
 }
 
@@ -78,7 +77,7 @@ test "a note of one letter under 25 accents is left out and reported, on one rec
   note = "e" + "\u{301}".repeat(25)
   with_customers("note," + header + "{note}," + ann, () => {
     ran = run_command("in out")
-    expect read_file("out") == record(ann_record) + record("T000000001")
+    expect read_file("out") == file_of([ann_record])
     expect ran.exit_code == 0
       and ran.stdout.lines() == [
         `line 2, id "1": sent`,
@@ -126,7 +125,7 @@ test "a customer whose flat number can't be sent is held back" with scenarios {
 
       """
     expect run_command("in out") == CommandResult { exit_code: 1, stdout }
-    expect read_file("out") == record(ann_record.replace("C1", "C8")) + record("T000000001")
+    expect read_file("out") == file_of([ann_record.replace("C1", "C8")])
   })
 }
 
@@ -187,7 +186,7 @@ test "a blank postcode is the reason for a hold, even if street2 won't fit eithe
 
       """
     expect run_command("in out") == CommandResult { exit_code: 1, stdout }
-    expect read_file("out") == record("T000000000")
+    expect read_file("out") == file_of([])
   })
 }
 
@@ -229,7 +228,7 @@ fn second_header(line: Int) -> Text {
 
 test "the header of a second list isn't sent as a customer" with scenarios {
   swapped = "Name,ID,Street,City,Postcode\nBo Day,2,2 High St,York,YO1 7HH\n"
-  marked = """
+  after_byte_order_mark = """
     2,Bo Day,2 High St,York,YO1 7HH
     \u{feff}id, name ,street,city,postcode
     3,Cy Fox,3 High St,York,YO1 7HH
@@ -237,7 +236,7 @@ test "the header of a second list isn't sent as a customer" with scenarios {
     """
   with_customers(header + ann + swapped, () => {
     expect_refusal("in out", 2, second_header(3))
-    write_file("in", header + ann + marked)
+    write_file("in", header + ann + after_byte_order_mark)
     expect_refusal("in out", 2, second_header(4))
   })
 }
@@ -494,13 +493,12 @@ test "once everyone is corrected, the file is complete and in the list's order" 
 
       """
     expect run_command("in out --fixes fixes") == CommandResult { stdout }
-    records = [
+    records: List<Text> = [
       ann_record.replace("C1", "C7"),
       "C7       Bo Day                        9 Mill Lane                   York                YO1 7HH   Flat 2",
       "C9       Fox, Cy                       3 High St                     Bath                BA1 1AA",
-      "T000000003",
     ]
-    expect read_file("out") == records.map(start => record(start)).join("")
+    expect read_file("out") == file_of(records)
   })
 }
 
@@ -718,12 +716,11 @@ test "an apostrophe in CUSTOMERS is sent, and takes up room" with scenarios {
 
       """
     expect run_command("in out") == CommandResult { exit_code: 1, stdout }
-    records = [
+    records: List<Text> = [
       "C'0000007Ann Lee                       1 Elm St                      Boston              02134",
       "C00000009=Cy Fox                       3 High St                     Salem               01970",
-      "T000000002",
     ]
-    expect read_file("out") == records.map(start => record(start)).join("")
+    expect read_file("out") == file_of(records)
   })
 }
 
@@ -824,7 +821,7 @@ test "beside a street2 column such a title is ignored, as are address2 and a lon
 
       """
     expect run_command("in out") == CommandResult { stdout }
-    expect read_file("out") == record("{ann_record}   Flat 2") + record("T000000001")
+    expect read_file("out") == file_of(["{ann_record}   Flat 2"])
   })
 }
 
@@ -840,7 +837,7 @@ test "a mark that's left on an edited postcode isn't sent" with scenarios {
     write_file("held", saved.replace(",,Salem,'01970", ",4 High St,Salem,'{postcode}"))
     expect run_command("in out --fixes held").exit_code == 0
     di = "C4       Di Gee                        4 High St                     Salem               "
-    expect read_file("out") == record(di + postcode) + record("T000000001")
+    expect read_file("out") == file_of([di + postcode])
   })
 }
 
@@ -910,7 +907,7 @@ test "taking the mark off list_id doesn't undo a correction" with scenarios {
     write_file("round2", saved.replace("2,'007,,", "2,007,,"))
     expect run_command("in out --fixes round2").exit_code == 0
     corrected = "C007     Ann                           1 High St                     Boston              02134"
-    expect read_file("out") == record(corrected) + record("T000000001")
+    expect read_file("out") == file_of([corrected])
   })
 }
 

@@ -5,6 +5,7 @@ import ./customers
 import ./exporting { Export }
 import ./fixes
 import ./held
+import ./helpers { quoted_row }
 import ./report
 
 const names = ["id", "name", "street", "city", "postcode", "street2", "company", "note"]
@@ -194,16 +195,14 @@ fn outline(text: Str) -> List<Text> {
   lines
 }
 
-fn quoted_row(cells: [Characters]) -> Text {
-  cells.map(cell => "\"{cell.join("")}\"").join(",") + "\n"
-}
+fn typed_row(cells: [Characters]) -> Text { quoted_row(cells.map(cell => cell.join(""))) + "\n" }
 
 fn expect_same_as_model(rows: [List<Edit>]) {
   var input = names.join(",") + "\n", line = 2, model = Model {}
   for edits in rows {
     cells = cells_after(edits)
     model.add(line, cells.map(cell => value_of(cell)))
-    row = quoted_row(cells)
+    row = typed_row(cells)
     input.add(row)
     line += row.count("\n")
   }
@@ -297,7 +296,7 @@ fn expect_corrections_match_model(cases: [Case]) {
       if case.fix is some(change) {
         typed = cells_with_fix(case, change)
         list_id = if case.marks_id { with_mark(listed[0]) } else { cells[0] }
-        fix_rows = "{line}," + quoted_row([list_id] + typed) + fix_rows
+        fix_rows = "{line}," + typed_row([list_id] + typed) + fix_rows
         values = typed.map(cell => unmarked(value_of(cell)))
         if values != listed { changed += 1 }
       }
@@ -306,7 +305,7 @@ fn expect_corrections_match_model(cases: [Case]) {
     }
 
     model.add(line, values)
-    row = quoted_row(cells + [phone])
+    row = typed_row(cells + [phone])
     input.add(row)
     line += row.count("\n")
   }
