@@ -15,6 +15,24 @@ fn with_customers(input: Str, scene: fn()) {
   scenarios.run(main, autostart: false, files: [("in", input), ("out", "earlier")], scene)
 }
 
+// The last lines of a report.
+fn totals(
+  sent: Int = 0,
+  shortened: Int = 0,
+  held_back: Int = 0,
+  differing: Int = 0,
+  records: Int = 0,
+  old_records: Int = 0,
+) -> Text {
+  """
+    Sent: {sent}, of whom {shortened} with an optional field shortened
+    Held back: {held_back}
+    Customers on whom the writers differ: {differing}
+    Trailer's count: {records} (old writer: {old_records})
+
+    """
+}
+
 fn refused(exit_code: u8, message: Str) -> CommandResult {
   CommandResult { exit_code, stderr: "customer-export: {message}\n" }
 }
@@ -29,13 +47,7 @@ const ann_record =
 
 test "the file is saved, and the report is printed" with scenarios {
   with_customers(header + ann, () => {
-    stdout = """
-      Sent: 1, of whom 0 with an optional field shortened
-      Held back: 0
-      Customers on whom the writers differ: 0
-      Trailer's count: 1 (old writer: 1)
-
-      """
+    stdout = totals(sent: 1, records: 1, old_records: 1)
     expect run_command("in out") == CommandResult { stdout }
     expect read_file("out") == file_of([ann_record])
   })
@@ -76,20 +88,16 @@ test "a note of one letter under 25 accents is left out and reported, on one rec
     with scenarios {
   note = "e" + "\u{301}".repeat(25)
   with_customers("note," + header + "{note}," + ann, () => {
-    ran = run_command("in out")
+    stdout = """
+      line 2, id "1": sent
+        note (SHORTENED): "{note}"
+          old: "e{"\u{301}".repeat(14)}\u{fffd}", cut in the middle of a character
+          new: ""
+
+      {totals(sent: 1, shortened: 1, differing: 1, records: 1, old_records: 1)}
+      """
+    expect run_command("in out") == CommandResult { stdout }
     expect read_file("out") == file_of([ann_record])
-    expect ran.exit_code == 0
-      and ran.stdout.lines() == [
-        `line 2, id "1": sent`,
-        "  note (SHORTENED): \"{note}\"",
-        "    old: \"e{"\u{301}".repeat(14)}\u{fffd}\", cut in the middle of a character",
-        `    new: ""`,
-        "",
-        "Sent: 1, of whom 1 with an optional field shortened",
-        "Held back: 0",
-        "Customers on whom the writers differ: 1",
-        "Trailer's count: 1 (old writer: 1)",
-      ]
   })
 }
 
@@ -118,11 +126,7 @@ test "a customer whose flat number can't be sent is held back" with scenarios {
         street2: "Wellington Court Apartment 214"
           old: "Wellington Court Apa"
 
-      Sent: 1, of whom 0 with an optional field shortened
-      Held back: 1
-      Customers on whom the writers differ: 1
-      Trailer's count: 1 (old writer: 2)
-
+      {totals(sent: 1, held_back: 1, differing: 1, records: 1, old_records: 2)}
       """
     expect run_command("in out") == CommandResult { exit_code: 1, stdout }
     expect read_file("out") == file_of([ann_record.replace("C1", "C8")])
@@ -151,11 +155,7 @@ test "street2 takes the last continuation, and the note is shortened" with scena
           old: "Leave parcels with the station"
           new: "Leave parcels with the station"
 
-      Sent: 1, of whom 1 with an optional field shortened
-      Held back: 0
-      Customers on whom the writers differ: 1
-      Trailer's count: 4 (old writer: 1)
-
+      {totals(sent: 1, shortened: 1, differing: 1, records: 4, old_records: 1)}
       """
     expect run_command("in out") == CommandResult { stdout }
     file = read_file("out") else ""
@@ -179,11 +179,7 @@ test "a blank postcode is the reason for a hold, even if street2 won't fit eithe
         city: "Newcastle-under-Lyme North"
         street2: "Wellington Court Apartment 214"
 
-      Sent: 0, of whom 0 with an optional field shortened
-      Held back: 1
-      Customers on whom the writers differ: 0
-      Trailer's count: 0 (old writer: 0)
-
+      {totals(held_back: 1)}
       """
     expect run_command("in out") == CommandResult { exit_code: 1, stdout }
     expect read_file("out") == file_of([])
@@ -251,13 +247,7 @@ test "an address on two lines, many commas on one, or a few columns' names are a
 
     """
   with_customers(header + rows, () => {
-    stdout = """
-      Sent: 3, of whom 0 with an optional field shortened
-      Held back: 0
-      Customers on whom the writers differ: 0
-      Trailer's count: 3 (old writer: 3)
-
-      """
+    stdout = totals(sent: 3, records: 3, old_records: 3)
     expect run_command("in out") == CommandResult { stdout }
   })
 }
@@ -367,11 +357,7 @@ test "--held saves those who are held back, and changes neither the file nor the
           old: "12345678"
 
       Ignored column: "phone"
-      Sent: 1, of whom 0 with an optional field shortened
-      Held back: 2
-      Customers on whom the writers differ: 1
-      Trailer's count: 1 (old writer: 2)
-
+      {totals(sent: 1, held_back: 2, differing: 1, records: 1, old_records: 2)}
       """
     expect run_command("in out --held held") == CommandResult { exit_code: 1, stdout }
     expect read_file_bytes("held") == trial_held.bytes
@@ -453,11 +439,7 @@ test "one round's corrections are sent, and carry into the next round's HELD" wi
 
       Ignored column: "phone"
       Corrected: 2
-      Sent: 2, of whom 0 with an optional field shortened
-      Held back: 1
-      Customers on whom the writers differ: 1
-      Trailer's count: 3 (old writer: 2)
-
+      {totals(sent: 2, held_back: 1, differing: 1, records: 3, old_records: 2)}
       """
     expect run_command("in out --fixes fixes --held again")
       == CommandResult { exit_code: 1, stdout }
@@ -486,11 +468,7 @@ test "once everyone is corrected, the file is complete and in the list's order" 
     stdout = """
       Ignored column: "phone"
       Corrected: 2
-      Sent: 3, of whom 0 with an optional field shortened
-      Held back: 0
-      Customers on whom the writers differ: 0
-      Trailer's count: 3 (old writer: 3)
-
+      {totals(sent: 3, records: 3, old_records: 3)}
       """
     expect run_command("in out --fixes fixes") == CommandResult { stdout }
     records: List<Text> = [
@@ -592,11 +570,7 @@ test "HELD has the marks, and the report doesn't" with scenarios {
         the old writer skipped this customer too
 
       Ignored column: "+phone"
-      Sent: 1, of whom 0 with an optional field shortened
-      Held back: 3
-      Customers on whom the writers differ: 0
-      Trailer's count: 1 (old writer: 1)
-
+      {totals(sent: 1, held_back: 3, records: 1, old_records: 1)}
       """
     expect run_command("in out --held held") == CommandResult { exit_code: 1, stdout }
     expect read_file_bytes("held") == at_risk_held.bytes
@@ -629,15 +603,9 @@ test "a cell is marked by how it begins once it's cleaned" with scenarios {
   typed = ["+2", "  -3", "\t@4", "00", "07A", "0 7", "1=1", "100"]
   values = ["+2", "-3", "@4", "00", "07A", "0 7", "1=1", "100"]
   cells = ["'+2", "'-3", "'@4", "'00", "07A", "0 7", "1=1", "100"]
-  totals = """
-    Sent: 0, of whom 0 with an optional field shortened
-    Held back: 8
-    Customers on whom the writers differ: 0
-    Trailer's count: 0 (old writer: 0)
-
-    """
   with_customers(header + typed.map(id => "{id},Bo Day,9 Mill Lane,York,\n").join(""), () => {
-    stdout = List.filled_by(8, i => lacks_postcode(i + 2, values[i])).join("") + totals
+    stdout =
+      List.filled_by(8, i => lacks_postcode(i + 2, values[i])).join("") + totals(held_back: 8)
     expect run_command("in out --held held") == CommandResult { exit_code: 1, stdout }
 
     problem = `"postcode is required, but blank"`
@@ -672,11 +640,7 @@ test "corrections are marked too, and their marks are never sent" with scenarios
 
       Ignored column: "+phone"
       Corrected: 2
-      Sent: 2, of whom 0 with an optional field shortened
-      Held back: 2
-      Customers on whom the writers differ: 1
-      Trailer's count: 3 (old writer: 2)
-
+      {totals(sent: 2, held_back: 2, differing: 1, records: 3, old_records: 2)}
       """
     expect run_command("in out --fixes fixes --held held") == CommandResult { exit_code: 1, stdout }
 
@@ -709,11 +673,7 @@ test "an apostrophe in CUSTOMERS is sent, and takes up room" with scenarios {
         id: "'00000008"
           old: "'0000000"
 
-      Sent: 2, of whom 0 with an optional field shortened
-      Held back: 1
-      Customers on whom the writers differ: 1
-      Trailer's count: 2 (old writer: 3)
-
+      {totals(sent: 2, held_back: 1, differing: 1, records: 2, old_records: 3)}
       """
     expect run_command("in out") == CommandResult { exit_code: 1, stdout }
     records: List<Text> = [
@@ -814,11 +774,7 @@ test "beside a street2 column such a title is ignored, as are address2 and a lon
       Ignored column: "street_2"
       Ignored column: "address2"
       Ignored column: "list_id"
-      Sent: 1, of whom 0 with an optional field shortened
-      Held back: 0
-      Customers on whom the writers differ: 0
-      Trailer's count: 1 (old writer: 1)
-
+      {totals(sent: 1, records: 1, old_records: 1)}
       """
     expect run_command("in out") == CommandResult { stdout }
     expect read_file("out") == file_of(["{ann_record}   Flat 2"])
@@ -849,11 +805,7 @@ test "a second round can be repeated, and its HELD given back" with scenarios {
         the old writer skipped this customer too
 
       Corrected: 1
-      Sent: 2, of whom 0 with an optional field shortened
-      Held back: 1
-      Customers on whom the writers differ: 0
-      Trailer's count: 2 (old writer: 2)
-
+      {totals(sent: 2, held_back: 1, records: 2, old_records: 2)}
       """
     expected = CommandResult { exit_code: 1, stdout }
     for _ in 0..2 {
@@ -872,18 +824,6 @@ test "a second round can be repeated, and its HELD given back" with scenarios {
   })
 }
 
-// The end of the report, if everyone has a blank field.
-fn totals_with_none_sent(corrected: Int, held_back: Int) -> Text {
-  """
-    Corrected: {corrected}
-    Sent: 0, of whom 0 with an optional field shortened
-    Held back: {held_back}
-    Customers on whom the writers differ: 0
-    Trailer's count: 0 (old writer: 0)
-
-    """
-}
-
 test "a correction loses one apostrophe before a digit, and none before a letter" with scenarios {
   typed = ["'12207", "''12207", "'0", "'7A", "'t Hooft", "'LS1", "'"]
   ids = ["12207", "'12207", "0", "7A", "'t Hooft", "'LS1", "'"]
@@ -892,7 +832,8 @@ test "a correction loses one apostrophe before a digit, and none before a letter
     rows = List.filled_by(7, i => "{i + 2},{i + 1},{typed[i]},{bo},,,\n")
     write_file("fixes", fixes_header + rows.join(""))
     stdout = List.filled_by(7, i => lacks_postcode(i + 2, ids[i])).join("")
-      + totals_with_none_sent(corrected: 7, held_back: 7)
+      + "Corrected: 7\n"
+      + totals(held_back: 7)
     expect run_command("in out --fixes fixes") == CommandResult { exit_code: 1, stdout }
   })
 }
@@ -936,7 +877,8 @@ test "a cell that's just as CUSTOMERS has it loses its mark, whatever list_id ha
       line 4, id "009": HELD BACK: city is required, but blank
         the old writer skipped this customer too
 
-      {totals_with_none_sent(corrected: 2, held_back: 3)}
+      Corrected: 2
+      {totals(held_back: 3)}
       """
     expect run_command("in out --fixes fixes") == CommandResult { exit_code: 1, stdout }
   })
