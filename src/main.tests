@@ -33,12 +33,9 @@ fn totals(
     """
 }
 
-fn refused(exit_code: u8, message: Str) -> CommandResult {
-  CommandResult { exit_code, stderr: "customer-export: {message}\n" }
-}
-
 fn expect_refusal(arguments: Str, exit_code: u8, message: Str) {
-  expect run_command(arguments) == refused(exit_code, message)
+  expect run_command(arguments)
+    == CommandResult { exit_code, stderr: "customer-export: {message}\n" }
   expect read_file("out") == "earlier"
 }
 
@@ -366,10 +363,14 @@ test "--held saves those who are held back, and changes neither the file nor the
   })
 }
 
-const use_fixes = "CUSTOMERS has HELD's columns list_line and list_id, so give it with --fixes and the original list"
-
-test "HELD is refused as a list of customers" with scenarios {
-  with_customers(trial_held, () => expect_refusal("in out", 2, use_fixes))
+test "HELD is refused as CUSTOMERS, with or without marks and corrections, and nothing is saved"
+    with scenarios {
+  input = each<Text>(trial_held, at_risk_held, at_risk_corrected_held, odd_ids_held(), edited_held)
+  with_customers(input, () => {
+    message = "CUSTOMERS has HELD's columns list_line and list_id, so give it with --fixes and the original list"
+    expect_refusal(each("in out", "in new", "in out --held held"), 2, message)
+    expect read_file("held") is none and read_file("new") is none
+  })
 }
 
 test "HELD can't be CUSTOMERS or OUT, even an OUT that doesn't exist yet" with scenarios {
@@ -579,13 +580,6 @@ test "HELD has the marks, and the report doesn't" with scenarios {
   })
 }
 
-test "a HELD with marks is refused as CUSTOMERS, and no other is saved" with scenarios {
-  with_customers(at_risk_held, () => {
-    expect_refusal(each("in out", "in out --held held"), 2, use_fixes)
-    expect read_file("held") is none
-  })
-}
-
 const held_titles =
   "\u{feff}list_line,list_id,problem,id,name,street,city,postcode,street2,company,note"
 
@@ -599,24 +593,46 @@ fn lacks_postcode(line: Int, id: Str) -> Text {
     """
 }
 
-test "a cell is marked by how it begins once it's cleaned" with scenarios {
-  typed = ["+2", "  -3", "\t@4", "00", "07A", "0 7", "1=1", "100"]
-  values = ["+2", "-3", "@4", "00", "07A", "0 7", "1=1", "100"]
-  cells = ["'+2", "'-3", "'@4", "'00", "07A", "0 7", "1=1", "100"]
-  with_customers(header + typed.map(id => "{id},Bo Day,9 Mill Lane,York,\n").join(""), () => {
-    stdout =
-      List.filled_by(8, i => lacks_postcode(i + 2, values[i])).join("") + totals(held_back: 8)
-    expect run_command("in out --held held") == CommandResult { exit_code: 1, stdout }
+// Ids as they're typed, once they're cleaned, and as HELD has them.
+const odd_ids: List<(Text, Text, Text)> = [
+  ("+2", "+2", "'+2"),
+  ("  -3", "-3", "'-3"),
+  ("\t@4", "@4", "'@4"),
+  ("00", "00", "'00"),
+  ("07A", "07A", "07A"),
+  ("0 7", "0 7", "0 7"),
+  ("1=1", "1=1", "1=1"),
+  ("100", "100", "100"),
+]
 
-    problem = `"postcode is required, but blank"`
-    rows = List.filled_by(
-      8,
-      i => "{i + 2},{cells[i]},{problem},{cells[i]},Bo Day,9 Mill Lane,York,,,,\n",
-    )
-    expect read_file("held") == "{held_titles}\n{rows.join("")}"
-    expect run_command("held second") == refused(2, use_fixes)
+// The HELD for customers who have those ids, and no postcode.
+fn odd_ids_held() -> Text {
+  var held = "{held_titles}\n"
+  for i, (_, _, id) in odd_ids {
+    held.add("{i + 2},{id},\"postcode is required, but blank\",{id},Bo Day,9 Mill Lane,York,,,,\n")
+  }
+
+  held
+}
+
+test "a cell is marked by how it begins once it's cleaned" with scenarios {
+  rows = odd_ids.map(((typed, _, _)) => "{typed},Bo Day,9 Mill Lane,York,\n")
+  with_customers(header + rows.join(""), () => {
+    findings = List.filled_by(8, i => lacks_postcode(i + 2, odd_ids[i].1))
+    stdout = findings.join("") + totals(held_back: 8)
+    expect run_command("in out --held held") == CommandResult { exit_code: 1, stdout }
+    expect read_file("held") == odd_ids_held()
   })
 }
+
+// Their HELD, once Bo has a new id and Di has been corrected.
+const at_risk_corrected_held = """
+  {held_titles},'+phone
+  3,'007,"city is required, but blank",'0042,Bo Day,9 Mill Lane,,'02139,,,,'+1 617 555 0101
+  4,'=1+1,"street is required, but blank",'=1+1,Cy Fox,,Salem,'01970,,"'-Plus, Ltd",,
+  5,0,,0,Di Gee,4 High St,Boston,'02134,,'@Home Care of Greater Boston Incorporated,,01904 496000
+
+  """
 
 test "corrections are marked too, and their marks are never sent" with scenarios {
   with_customers(at_risk, () => {
@@ -643,15 +659,7 @@ test "corrections are marked too, and their marks are never sent" with scenarios
       {totals(sent: 2, held_back: 2, differing: 1, records: 3, old_records: 2)}
       """
     expect run_command("in out --fixes fixes --held held") == CommandResult { exit_code: 1, stdout }
-
-    expect read_file("held") == """
-      {held_titles},'+phone
-      3,'007,"city is required, but blank",'0042,Bo Day,9 Mill Lane,,'02139,,,,'+1 617 555 0101
-      4,'=1+1,"street is required, but blank",'=1+1,Cy Fox,,Salem,'01970,,"'-Plus, Ltd",,
-      5,0,,0,Di Gee,4 High St,Boston,'02134,,'@Home Care of Greater Boston Incorporated,,01904 496000
-
-      """
-    expect run_command("held second") == refused(2, use_fixes)
+    expect read_file("held") == at_risk_corrected_held
 
     expect run_command("in third --fixes held") == CommandResult { exit_code: 1, stdout }
     expect read_file("third") == read_file("out")
@@ -779,10 +787,6 @@ test "beside a street2 column such a title is ignored, as are address2 and a lon
     expect run_command("in out") == CommandResult { stdout }
     expect read_file("out") == file_of(["{ann_record}   Flat 2"])
   })
-}
-
-test "a corrected HELD is refused in place of the list" with scenarios {
-  with_customers(edited_held, () => expect_refusal("in out", 2, use_fixes))
 }
 
 test "a mark that's left on an edited postcode isn't sent" with scenarios {
