@@ -1,8 +1,8 @@
 import ./customers { HeldAsCustomers }
 import ./fixes
 import ./helpers { quoted_row }
+import ./samples { header }
 
-const header = "id,name,street,city,postcode"
 const own_titles = "list_line,list_id,problem,id,name,street,city,postcode,street2,company,note"
 
 fn held_for(input: Str) -> Text {
@@ -73,6 +73,15 @@ test "a corrected customer keeps their row and list_id, with any problem that th
     == ["2,7,{problem},8,Bo,A,{city},B,C,D,E,'01904"]
 }
 
+test "HELD gives back each value and each correction, with just the apostrophes that it had" {
+  values: List<Text> = ["7", "007", "'007", "''007", "=1", "'=1", "' =1", "'7", "'", "'t Hooft"]
+  listed = each(values)
+  list = customers.parse("{header}\n{listed},Bo,2 Low St,,{listed}\n", keep_ignored: true)
+  current = [Customer { ..list.customers[0], cells: [each(values); 8] }]
+  again = fixes.parse(text(list, current, Export.of(current)), list.customers)
+  expect fixes.apply(again, list.customers).customers == current
+}
+
 // Runs with these corrections, if they're accepted, and then with the HELD that this writes. That
 // has to be accepted as FIXES, and only as FIXES.
 fn expect_held_is_accepted(input: Str, fix_cells: [Text]) {
@@ -87,15 +96,6 @@ fn expect_held_is_accepted(input: Str, fix_cells: [Text]) {
   again = fixes.parse(held, list.customers)
   expect Export.of(fixes.apply(again, list.customers).customers).file == export.file
   expect customers.parse(held) fails HeldAsCustomers {}
-}
-
-test "HELD gives back each value and each correction, with just the apostrophes that it had" {
-  values: List<Text> = ["7", "007", "'007", "''007", "=1", "'=1", "' =1", "'7", "'", "'t Hooft"]
-  listed = each(values)
-  list = customers.parse("{header}\n{listed},Bo,2 Low St,,{listed}\n", keep_ignored: true)
-  current = [Customer { ..list.customers[0], cells: [each(values); 8] }]
-  again = fixes.parse(text(list, current, Export.of(current)), list.customers)
-  expect fixes.apply(again, list.customers).customers == current
 }
 
 // Neither file has a second header, but HELD brings their cells together and cleans them.
@@ -126,28 +126,4 @@ test "it's accepted back whatever the titles and cells are" (
   input = "{quoted_row(titles)}\n{quoted_row(row)}\n"
   expect_held_is_accepted(input, [])
   expect_held_is_accepted(input, fix_cells)
-}
-
-// A title that may be beside the fields' own, once a spreadsheet has moved and restyled HELD's.
-data OtherTitle { name: OtherName, position: u8, is_in_capitals: Bool, has_spaces: Bool }
-
-type OtherName = list_line | list_id | problem | listid
-
-test "a list is taken for HELD just if it has list_line and list_id, wherever and however often" (
-  others: List<OtherTitle>,
-) {
-  var titles = header.split(',').map(name => Text(name))
-  for other in others {
-    name: Text = if other.is_in_capitals { other.name.name.upper_ascii() } else { other.name.name }
-    title: Text = if other.has_spaces { " {name}\t" } else { name }
-    titles.insert(Int(other.position) % (titles.size + 1), title)
-  }
-
-  input = "\u{feff}{quoted_row(titles)}\n"
-  names = others.map(other => other.name)
-  if names.has(:list_line) and names.has(:list_id) {
-    expect customers.parse(input) fails HeldAsCustomers {}
-  } else {
-    expect customers.parse(input).ignored_columns.size == others.size
-  }
 }

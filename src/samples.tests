@@ -1,6 +1,18 @@
-// Customers for the tests.
+// Customers and columns for the tests.
 import ./customers { Customer }
 import ./fields { Field }
+
+// The required columns.
+pub const header = "id,name,street,city,postcode"
+
+// Titles of columns that aren't fields. There are few, so that they often repeat.
+pub table Title | typed: Str | reported: Str {
+  phone         | "phone"    | "phone"
+  capitals      | " PHONE "  | "phone"
+  near_miss     | "street 2" | "street 2"
+  empty         | ""         | ""
+  space         | " "        | ""
+}
 
 // Returns an ordinary customer's cells, with some of them replaced.
 pub fn cells_with(changes: [(Field, Text)]) -> [Text; 8] {
