@@ -33,6 +33,16 @@ pub fn totals(
     """
 }
 
+// The report on a customer who is held back for a blank postcode.
+pub fn lacks_postcode(line: Int, id: Str) -> Text {
+  """
+    line {line}, id "{id}": HELD BACK: postcode is required, but blank
+      the old writer skipped this customer too
+
+
+    """
+}
+
 pub fn second_header(line: Int) -> Text {
   "the row that begins on line {line} seems to be a second header (were two lists joined?)"
 }

@@ -1,9 +1,9 @@
 // Saving those who are held back with --held, and correcting them with --fixes.
 import server/scenarios { CommandResult, read_file, read_file_bytes, run_command, write_file }
 import ../helpers { file_of }
-import ../main { expect_refusal, second_header, totals, with_customers }
+import ../main { expect_refusal, lacks_postcode, second_header, totals, with_customers }
 import ./lists {
-  ann_record, edited_held, fixes_header, flat, held_titles, trial, trial_held, two_held,
+  ann_and_bo, ann_record, edited_held, fixes_header, flat, held_titles, trial, trial_held, two_held,
 }
 
 test "--held saves those who are held back, and changes neither the file nor the report"
@@ -28,12 +28,27 @@ test "--held saves those who are held back, and changes neither the file nor the
   })
 }
 
+test "an empty file is replaced by HELD, which can then be given back" with scenarios {
+  with_customers(ann_and_bo, () => {
+    write_file("held", "")
+    finding = lacks_postcode(3, "2")
+    ending = totals(sent: 1, held_back: 1, records: 1, old_records: 1)
+    expect run_command("in out --held held")
+      == CommandResult { exit_code: 1, stdout: finding + ending }
+    expect run_command("in second --fixes held")
+      == CommandResult { exit_code: 1, stdout: "{finding}Corrected: 0\n{ending}" }
+    expect read_file("second") == read_file("out")
+  })
+}
+
+// These are for the lists `trial` and `ann_and_bo`.
 const fix_for_cy = "5,123456789,9,\"Fox, Cy\",3 High St,Bath,BA1 1AA,,,\n"
+const fix_for_bo = "3,2,2,Bo Day,9 Mill Lane,York,YO1 7HH,,,\n"
 
 test "one round's corrections are sent, and carry into the next round's HELD" with scenarios {
   with_customers(trial, () => {
-    fix_for_bo = "3,7,7,Bo Day,9 Mill Lane,York,YO1 7HH,{flat},,\n"
-    write_file("fixes", fixes_header + fix_for_cy.replace("Bath", "") + fix_for_bo)
+    fix_with_flat = "3,7,7,Bo Day,9 Mill Lane,York,YO1 7HH,{flat},,\n"
+    write_file("fixes", fixes_header + fix_for_cy.replace("Bath", "") + fix_with_flat)
     stdout = """
       line 3, id "7": sent
         street2: "Wellington Court Apartment 214"
@@ -122,6 +137,29 @@ test "FIXES that changes nothing is still counted in the report" with scenarios 
   })
 }
 
+test "of two FIXES, the last is taken" with scenarios {
+  with_customers(ann_and_bo, () => {
+    write_file("first", fixes_header)
+    write_file("last", fixes_header + fix_for_bo)
+    stdout = "Corrected: 1\n" + totals(sent: 2, records: 2, old_records: 2)
+    expect run_command("in out --fixes first --fixes last") == CommandResult { stdout }
+  })
+}
+
+test "a name that the customer has in an ignored column doesn't make a second header of FIXES"
+    with scenarios {
+  with_customers("id,name,street,city,postcode, Kind ,KIND\n7,Bo,2 Low St,York,,id,x\n", () => {
+    write_file("fixes", "{fixes_header.trim()},Kind\n2,7,7,name,street,city,postcode,,,,id\n")
+    stdout = """
+      Ignored column: "kind"
+      Ignored column: "kind"
+      Corrected: 1
+      {totals(sent: 1, records: 1, old_records: 1)}
+      """
+    expect run_command("in out --fixes fixes") == CommandResult { stdout }
+  })
+}
+
 test "HELD is accepted back even if it has a header's names on one row" with scenarios {
   with_customers("id,name,street,city,postcode,kind\n7,Bo,2 Low St,York,,id\n", () => {
     write_file("fixes", fixes_header + "2,7,7,name,street,city,postcode,,,\n")
@@ -160,5 +198,14 @@ test "a refusal of FIXES names the file, the cause and the row, and saves nothin
     )
     expect_bad_fixes(fixes_header + fixes_header, second_header(2))
     expect_bad_fixes(fixes_header + "3,7,\"7\n", "a quote isn't closed, on line 2")
+  })
+}
+
+test "a zero before list_line doesn't let a customer be named twice" with scenarios {
+  with_customers(ann_and_bo, () => {
+    expect_bad_fixes(
+      "{fixes_header}{fix_for_bo}0{fix_for_bo}",
+      "the row that begins on line 3 names the same customer as an earlier row",
+    )
   })
 }

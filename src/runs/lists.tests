@@ -12,6 +12,9 @@ pub const ann = "1,Ann Lee,1 High St,Leeds,LS1 4AP\n"
 pub const ann_record =
   "C1       Ann Lee                       1 High St                     Leeds               LS1 4AP"
 
+// Bo has no postcode.
+pub const ann_and_bo = header + ann + "2,Bo Day,9 Mill Lane,York,\n"
+
 pub const flat = "Wellington Court Apartment 214"
 
 // Ann can be sent. Bo has the same id and no postcode, and Cy's id is too long.

@@ -1,20 +1,10 @@
 // The marks that HELD puts on cells, and that FIXES takes off.
 import server/scenarios { CommandResult, read_file, read_file_bytes, run_command, write_file }
 import ../helpers { file_of }
-import ../main { totals, with_customers }
+import ../main { lacks_postcode, totals, with_customers }
 import ./lists {
   at_risk, at_risk_corrected_held, at_risk_held, fixes_header, header, held_titles, odd_ids,
   odd_ids_held,
-}
-
-// The report on a customer who is held back for a blank postcode.
-fn lacks_postcode(line: Int, id: Str) -> Text {
-  """
-    line {line}, id "{id}": HELD BACK: postcode is required, but blank
-      the old writer skipped this customer too
-
-
-    """
 }
 
 test "HELD has the marks, and the report doesn't" with scenarios {

@@ -9,8 +9,39 @@ import ./lists {
 
 test "a list with only a header gives a file of no customers" with scenarios {
   with_customers(header, () => {
-    expect run_command("in out").exit_code == 0
+    expect run_command("in out") == CommandResult { stdout: totals() }
     expect read_file("out") == file_of([])
+  })
+}
+
+test "a list may have a byte-order mark, CR LF, a blank line and its columns in any order"
+    with scenarios {
+  name = "The Executors of the Estate of the late Sir Reginald Fortescue-Smythe, Baronet"
+  street = "The Old Gamekeeper's Cottage, Lower Home Farm, Great Snoring Road, Little Snoring"
+  input = """
+    \u{feff}Postcode, City ,street,NAME,id\r
+    \r
+    YO1 7HH,York,12 Mill Lane,Dr Marie-Christine Dupont-Lefèvre,2\r
+    NR21 0HW,Fakenham,"{street}","{name}",4\r
+
+    """
+  with_customers(input, () => {
+    stdout = """
+      line 3, id "2": sent
+        name: "Dr Marie-Christine Dupont-Lefèvre"
+          old: "Dr Marie-Christine Dupont-Lef\u{fffd}", cut in the middle of a character
+          new: whole
+
+      line 4, id "4": HELD BACK: required fields need 4 continuations (name 2, street 2), and the limit is 3
+        the old writer sent this customer
+        name: "{name}"
+          old: "The Executors of the Estate of"
+        street: "{street}"
+          old: "The Old Gamekeeper's Cottage,"
+
+      {totals(sent: 1, held_back: 1, differing: 2, records: 2, old_records: 2)}
+      """
+    expect run_command("in out") == CommandResult { exit_code: 1, stdout }
   })
 }
 

@@ -5,7 +5,7 @@ import server/scenarios {
   write_file,
 }
 import ../main { expect_refusal, with_customers }
-import ./lists { ann, edited_held, header, trial, trial_held, two_held }
+import ./lists { ann, ann_and_bo, edited_held, header, trial, trial_held, two_held }
 
 test "the customers are never overwritten" with scenarios {
   with_customers(header + ann, () => {
@@ -101,7 +101,7 @@ test "a report that's lost isn't a success" with scenarios {
 }
 
 test "if HELD can't be saved, OUT is left as it was" with scenarios {
-  with_customers(trial, () => {
+  with_customers(each<Text>(trial, ann_and_bo), () => {
     expect_refusal("in out --held absent/held", 3, `"absent/held": no such file or folder`)
   })
 }
