@@ -23,6 +23,12 @@ pub data Overflow { field: Field, value: Text, from_old: List<u8>?, from_new: Li
 // The customer on this line needs no continuation, but the writers didn't treat it alike.
 pub data Incompatible { line: Size }
 
+Incompatible is Shown {
+  fn text(self) -> LogLine {
+    "the writers disagree on line {@line}, which needs no continuation"
+  }
+}
+
 // What one writer made of one customer.
 data Output { records: [u8], entry: read Entry }
 

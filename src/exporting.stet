@@ -61,6 +61,10 @@ pub spec fn Export.is_for(self, customers: [Customer]) -> Bool {
 // The old reader accepted the file, but didn't find what was meant to be in it.
 pub data Misread {}
 
+Misread is Shown {
+  fn text(self) -> LogLine { "the old reader didn't get back what was written" }
+}
+
 // Fails with Damaged or Misread if the writer and the old reader disagree about the format.
 pub fn Export.of(customers: [Customer]) -> Export {
   claim if succeeds { result.outcomes.size == customers.size }

@@ -3,8 +3,11 @@
 // The bytes of a file, and the positions of the customers that the writer left out of it.
 pub data Written { bytes: List<u8>, skipped: List<Size> }
 
-// There are more records than a trailer can count.
 pub data TooManyRecords {}
+
+TooManyRecords is Shown {
+  fn text(self) -> LogLine { "there are more records than a trailer can count" }
+}
 
 // A customer as the reader found it. Its values are bytes, since the old writer may have cut a
 // character in half.
@@ -18,6 +21,12 @@ pub table Fault    | message: LogLine {
 
 // The reader refused a file. Records are numbered from 1.
 pub data Damaged { record_number: Size, fault: Fault }
+
+Damaged is Shown {
+  fn text(self) -> LogLine {
+    "the old reader says that record {@record_number} {@fault.message}"
+  }
+}
 
 pub port Legacy {
   // Writes one record for each customer, and a trailer. What overflows a field is silently cut off,

@@ -1,18 +1,16 @@
 // customer-export CUSTOMERS OUT [--held HELD] [--fixes FIXES]
 import cli
-import csv
 import file_details
 import io
-import system
 import ./comparison { Incompatible }
-import ./customers { Customer, CustomerList, HeldAsCustomers, MisnamedStreet2 }
+import ./customers { Customer, CustomerList }
+import ./exits { Exit, Failure, bad_input, cause_of, check_failed, output_failed }
 import ./exporting { Export, Misread }
-import ./fixes { BadFix, Corrected, is_corrected }
+import ./fixes { Corrected, is_corrected }
 import ./held
 import ./layout { can_be_sent }
 import ./legacy { Damaged, Legacy, TooManyRecords }
 import ./report
-import ./sheet { MissingColumn, SecondHeader, StrayQuote }
 
 // Nothing is saved but an export that has been compared with the old writer's file, and the CSV of
 // those held back. The export goes to OUT, after the CSV has gone to HELD.
@@ -147,39 +145,14 @@ Options is cli.Cli {
   customers as "CUSTOMERS", out as "OUT", held as "--held HELD", fixes as "--fixes FIXES"
 }
 
-table Exit       | code: u8 {
-  all_sent       | 0
-  some_held_back | 1
-  bad_input      | 2
-  output_failed  | 3
-  check_failed   | 4
-}
-
-data Failure { exit: Exit, message: LogLine }
-
 fn read_customers(path: Path, keep_ignored: Bool) -> CustomerList {
-  text = io.read_text(path) catch e { fail Failure { exit: :bad_input, message: "{e}" } }
-  customers.parse(text, keep_ignored) catch e {
-    fail match e {
-      csv.ParseError(problem) => Failure {
-        exit: :bad_input,
-        message: system.unquoted_line("{problem}"),
-      }
-      MissingColumn(problem) => Failure { exit: :bad_input, message: "{problem}" }
-      HeldAsCustomers(problem) => Failure { exit: :bad_input, message: "{problem}" }
-      MisnamedStreet2(problem) => Failure { exit: :bad_input, message: "{problem}" }
-      StrayQuote(problem) => Failure { exit: :bad_input, message: "{problem}" }
-      SecondHeader(problem) => Failure { exit: :bad_input, message: "{problem}" }
-    }
-  }
+  text = io.read_text(path) catch e { fail bad_input("{e}") }
+  customers.parse(text, keep_ignored) catch e { fail bad_input(cause_of(e)) }
 }
 
 fn read_fixes(path: Path, listed: [Customer]) -> Corrected {
-  text = io.read_text(path) catch e { fail Failure { exit: :bad_input, message: "{e}" } }
-  rows = fixes.parse(text, listed) catch e {
-    fail Failure { exit: :bad_input, message: "{path}: {system.unquoted_line("{e}")}" }
-  }
-
+  text = io.read_text(path) catch e { fail bad_input("{e}") }
+  rows = fixes.parse(text, listed) catch e { fail bad_input("{path}: {cause_of(e)}") }
   fixes.apply(rows, listed)
 }
 
@@ -226,10 +199,6 @@ fn find_clash(options: Options) -> LogLine? {
   none
 }
 
-fn check_failure(problem: LogLine) -> Failure {
-  Failure { exit: :check_failed, message: "nothing was saved, because {problem}" }
-}
-
 // Returns an export that has passed every check, and its report.
 fn prepare(current: [Customer], ignored_columns: [Text], corrected_count: Size?) -> (Export, Text) {
   {
@@ -239,34 +208,23 @@ fn prepare(current: [Customer], ignored_columns: [Text], corrected_count: Size?)
     (export, text)
   } catch e {
     fail match e {
-      TooManyRecords(_) => Failure {
-        exit: :bad_input,
-        message: "there are more records than a trailer can count",
-      }
-      Damaged(damage) => check_failure(
-        "the old reader says that record {damage.record_number} {damage.fault.message}"
-      )
-      Misread(_) => check_failure("the old reader didn't get back what was written")
-      Incompatible(customer) =>
-        check_failure("the writers disagree on line {customer.line}, which needs no continuation")
+      TooManyRecords(_) => bad_input("{e}")
+      Damaged(_) | Misread(_) | Incompatible(_) => check_failed("{e}")
     }
   }
 }
 
 fn save(path: Path, bytes: [u8]) {
-  io.save(path, bytes) catch e { fail Failure { exit: :output_failed, message: "{e}" } }
+  io.save(path, bytes) catch e { fail output_failed("{e}") }
 }
 
 fn refusal_to_replace(path: Path, cause: LogLine) -> Failure {
-  Failure {
-    exit: :bad_input,
-    message: "HELD {path} already exists and {cause}, so delete it or choose another name",
-  }
+  bad_input("HELD {path} already exists and {cause}, so delete it or choose another name")
 }
 
 // A file that's already there may have the office's corrections.
 fn save_held(path: Path, bytes: [u8]) {
-  found = io.stat(path) catch e { fail Failure { exit: :output_failed, message: "{e}" } }
+  found = io.stat(path) catch e { fail output_failed("{e}") }
   if found?.kind == :file {
     differs = refusal_to_replace(path, "has other contents")
     contents = io.read(path, max_bytes: bytes.size) catch e {
@@ -310,8 +268,8 @@ fn run(options: Options) -> Exit {
     none
   }
 
-  clash = find_clash(options) catch e { fail Failure { exit: :output_failed, message: "{e}" } }
-  if clash is some(message) { fail Failure { exit: :bad_input, message } }
+  clash = find_clash(options) catch e { fail output_failed("{e}") }
+  if clash is some(message) { fail bad_input(message) }
 
   current = if corrected is some(fixed) { fixed.customers[..] } else { list.customers[..] }
   (export, report_text) = prepare(current, list.ignored_columns, corrected?.count)
@@ -319,10 +277,7 @@ fn run(options: Options) -> Exit {
   save(options.out.path(), export.file)
 
   io.write_stdout(report_text) catch e {
-    fail Failure {
-      exit: :output_failed,
-      message: "{options.out} was saved, but the report is incomplete: {e}",
-    }
+    fail output_failed("{options.out} was saved, but the report is incomplete: {e}")
   }
 
   if export.held_count() == 0 { :all_sent } else { :some_held_back }
