@@ -4,12 +4,15 @@ import file_details
 import io
 import ./comparison { Incompatible }
 import ./customers { Customer, CustomerList }
-import ./exits { Exit, Failure, bad_input, cause_of, check_failed, output_failed }
+import ./exits { Exit, bad_input, check_failed, output_failed }
 import ./exporting { Export, Misread }
 import ./fixes { Corrected, is_corrected }
 import ./held
+import ./inputs
 import ./layout { can_be_sent }
 import ./legacy { Damaged, Legacy, TooManyRecords }
+import ./options { Options }
+import ./outputs
 import ./report
 
 // Nothing is saved but an export that has been compared with the old writer's file, and the CSV of
@@ -93,9 +96,9 @@ claim before io.save(path, _, _) {
   any cli.read<Options>(_, _, _, _, _) returned options {
     io.is_same_file(options.customers.path(), path) returned false
       and (if options.fixes is some(file) { io.is_same_file(file.path(), path) returned false })
-      and is_where_report_goes(path) returned false
+      and outputs.is_where_report_goes(path) returned false
       and if options.held is some(file) {
-        is_same_output(file.path(), options.out.path()) returned false
+        outputs.is_same_output(file.path(), options.out.path()) returned false
       }
   }
 }
@@ -132,73 +135,6 @@ claim never uses files except [
   io.save,
 ]
 
-// Writes customers as fixed-width records for the mailing house, and reports who was held back and
-// where the old writer would have differed.
-data Options {
-  customers: cli.File,  // a CSV file, with a header row
-  out: cli.File,        // the file to write
-  held: cli.File?,      // save those who are held back as a CSV, for correcting
-  fixes: cli.File?,     // read such a CSV back, and use its corrections
-}
-
-Options is cli.Cli {
-  customers as "CUSTOMERS", out as "OUT", held as "--held HELD", fixes as "--fixes FIXES"
-}
-
-fn read_customers(path: Path, keep_ignored: Bool) -> CustomerList {
-  text = io.read_text(path) catch e { fail bad_input("{e}") }
-  customers.parse(text, keep_ignored) catch e { fail bad_input(cause_of(e)) }
-}
-
-fn read_fixes(path: Path, listed: [Customer]) -> Corrected {
-  text = io.read_text(path) catch e { fail bad_input("{e}") }
-  rows = fixes.parse(text, listed) catch e { fail bad_input("{path}: {cause_of(e)}") }
-  fixes.apply(rows, listed)
-}
-
-// Saving there would mix the report into the file, or replace the file that's collecting it. A
-// terminal or /dev/null keeps neither, so it may take both.
-fn is_where_report_goes(path: Path) -> Bool {
-  stdout = io.stat("/dev/stdout") else return false
-  stdout.kind != :char_device and io.is_same_file(path, "/dev/stdout")
-}
-
-// Says whether saving to one would replace what was saved to the other, which needn't exist yet.
-fn is_same_output(first: Path, second: Path) -> Bool {
-  if (io.stat(first) else io.stat(second)) is some(stat) {
-    return stat.kind != :char_device and io.is_same_file(first, second)
-  }
-
-  // A save follows a link even to a missing file, which io.is_within doesn't.
-  first_target = file_details.resolve_link(first)
-  second_target = file_details.resolve_link(second)
-  io.is_within(first_target, second_target) and io.is_within(second_target, first_target)
-}
-
-// Says what else an output is being used for, if anything.
-fn clash_with(name: LogLine, output: Path, options: Options) -> LogLine? {
-  if io.is_same_file(options.customers.path(), output) { return "{name} would overwrite CUSTOMERS" }
-  if options.fixes is some(file) and io.is_same_file(file.path(), output) {
-    return "{name} would overwrite FIXES"
-  }
-
-  if is_where_report_goes(output) {
-    return "{name} can't be standard output, where the report goes"
-  }
-
-  none
-}
-
-fn find_clash(options: Options) -> LogLine? {
-  out = options.out.path()
-  if clash_with("OUT", out, options) is some(clash) { return clash }
-
-  held_path = try options.held?.path()
-  if clash_with("HELD", held_path, options) is some(clash) { return clash }
-  if is_same_output(held_path, out) { return "HELD and OUT are the same file" }
-  none
-}
-
 // Returns an export that has passed every check, and its report.
 fn prepare(current: [Customer], ignored_columns: [Text], corrected_count: Size?) -> (Export, Text) {
   {
@@ -212,33 +148,6 @@ fn prepare(current: [Customer], ignored_columns: [Text], corrected_count: Size?)
       Damaged(_) | Misread(_) | Incompatible(_) => check_failed("{e}")
     }
   }
-}
-
-fn save(path: Path, bytes: [u8]) {
-  io.save(path, bytes) catch e { fail output_failed("{e}") }
-}
-
-fn refusal_to_replace(path: Path, cause: LogLine) -> Failure {
-  bad_input("HELD {path} already exists and {cause}, so delete it or choose another name")
-}
-
-// A file that's already there may have the office's corrections.
-fn save_held(path: Path, bytes: [u8]) {
-  found = io.stat(path) catch e { fail output_failed("{e}") }
-  if found?.kind == :file {
-    differs = refusal_to_replace(path, "has other contents")
-    contents = io.read(path, max_bytes: bytes.size) catch e {
-      fail if e.reason is :too_large {
-        differs
-      } else {
-        refusal_to_replace(path, "can't be read ({e})")
-      }
-    }
-
-    if not contents.is_empty() and contents != bytes { fail differs }
-  }
-
-  save(path, bytes)
 }
 
 fn run(options: Options) -> Exit {
@@ -261,20 +170,22 @@ fn run(options: Options) -> Exit {
   }
 
   keep_ignored = options.held is not none or options.fixes is not none
-  list = read_customers(options.customers.path(), keep_ignored)
+  list = inputs.read_customers(options.customers.path(), keep_ignored)
   corrected: Corrected? = if options.fixes is some(file) {
-    read_fixes(file.path(), list.customers)
+    inputs.read_fixes(file.path(), list.customers)
   } else {
     none
   }
 
-  clash = find_clash(options) catch e { fail output_failed("{e}") }
-  if clash is some(message) { fail bad_input(message) }
+  outputs.refuse_clashes(options)
 
   current = if corrected is some(fixed) { fixed.customers[..] } else { list.customers[..] }
   (export, report_text) = prepare(current, list.ignored_columns, corrected?.count)
-  if options.held is some(file) { save_held(file.path(), held.text(list, current, export)) }
-  save(options.out.path(), export.file)
+  if options.held is some(file) {
+    outputs.save_held(file.path(), held.text(list, current, export))
+  }
+
+  outputs.save(options.out.path(), export.file)
 
   io.write_stdout(report_text) catch e {
     fail output_failed("{options.out} was saved, but the report is incomplete: {e}")

@@ -1,0 +1,16 @@
+// Reads CUSTOMERS and FIXES from their files. Whatever is wrong with either refuses the run.
+import io
+import ./customers { Customer, CustomerList }
+import ./exits { bad_input, cause_of }
+import ./fixes { Corrected }
+
+pub fn read_customers(path: Path, keep_ignored: Bool) -> CustomerList {
+  text = io.read_text(path) catch e { fail bad_input("{e}") }
+  customers.parse(text, keep_ignored) catch e { fail bad_input(cause_of(e)) }
+}
+
+pub fn read_fixes(path: Path, listed: [Customer]) -> Corrected {
+  text = io.read_text(path) catch e { fail bad_input("{e}") }
+  rows = fixes.parse(text, listed) catch e { fail bad_input("{path}: {cause_of(e)}") }
+  fixes.apply(rows, listed)
+}
