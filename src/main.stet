@@ -1,19 +1,29 @@
 // customer-export CUSTOMERS OUT [--held HELD] [--fixes FIXES]
+//
+// running.stet has the steps of a run. The claims below say what a run may read, save and print.
+// They cover the whole program, which Stet allows only in this file.
 import cli
 import file_details
 import io
-import ./comparison { Incompatible }
-import ./customers { Customer, CustomerList }
-import ./exits { Exit, bad_input, check_failed, output_failed }
-import ./exporting { Export, Misread }
-import ./fixes { Corrected, is_corrected }
+import ./comparison
+import ./customers
+import ./fixes
 import ./held
-import ./inputs
 import ./layout { can_be_sent }
-import ./legacy { Damaged, Legacy, TooManyRecords }
+import ./legacy { Legacy }
 import ./options { Options }
 import ./outputs
 import ./report
+import ./running { is_list_with_fixes, run }
+
+fn main() -> u8 {
+  options = cli.read<Options>("customer-export") catch e { return cli.report(e) }
+  exit = run(options) catch failure {
+    return io.report(failure.exit.code, "customer-export: {failure.message}")
+  }
+
+  exit.code
+}
 
 // Nothing is saved but an export that has been compared with the old writer's file, and the CSV of
 // those held back. The export goes to OUT, after the CSV has gone to HELD.
@@ -59,16 +69,6 @@ claim before comparison.compare(current, _) {
     current.size == list.customers.size and every index, customer in list.customers {
       current[index].line == customer.line
         and if can_be_sent(customer.cells) { current[index] == customer }
-    }
-  }
-}
-
-spec fn is_list_with_fixes(current: [Customer], list: CustomerList, options: Options) -> Bool {
-  if options.fixes is none {
-    current == list.customers
-  } else {
-    any fixes.parse(_, listed) returned rows {
-      listed == list.customers and is_corrected(current, listed, rows)
     }
   }
 }
@@ -134,71 +134,3 @@ claim never uses files except [
   file_details.resolve_link,
   io.save,
 ]
-
-// Returns an export that has passed every check, and its report.
-fn prepare(current: [Customer], ignored_columns: [Text], corrected_count: Size?) -> (Export, Text) {
-  {
-    export = Export.of(current)
-    differences = comparison.compare(current, export)
-    text = report.text(export, differences, ignored_columns, corrected_count)
-    (export, text)
-  } catch e {
-    fail match e {
-      TooManyRecords(_) => bad_input("{e}")
-      Damaged(_) | Misread(_) | Incompatible(_) => check_failed("{e}")
-    }
-  }
-}
-
-fn run(options: Options) -> Exit {
-  claim if succeeds {
-    io.save(options.out.path(), _, _) returned _ and io.write_stdout returned _
-  }
-
-  claim if succeeds {
-    any customers.parse(_, _) returned list {
-      any comparison.compare(current, _) returned _ {
-        is_list_with_fixes(current, list, options)
-          and result
-            == if every customer in current { can_be_sent(customer.cells) } {
-              Exit.all_sent
-            } else {
-              Exit.some_held_back
-            }
-      }
-    }
-  }
-
-  keep_ignored = options.held is not none or options.fixes is not none
-  list = inputs.read_customers(options.customers.path(), keep_ignored)
-  corrected: Corrected? = if options.fixes is some(file) {
-    inputs.read_fixes(file.path(), list.customers)
-  } else {
-    none
-  }
-
-  outputs.refuse_clashes(options)
-
-  current = if corrected is some(fixed) { fixed.customers[..] } else { list.customers[..] }
-  (export, report_text) = prepare(current, list.ignored_columns, corrected?.count)
-  if options.held is some(file) {
-    outputs.save_held(file.path(), held.text(list, current, export))
-  }
-
-  outputs.save(options.out.path(), export.file)
-
-  io.write_stdout(report_text) catch e {
-    fail output_failed("{options.out} was saved, but the report is incomplete: {e}")
-  }
-
-  if export.held_count() == 0 { :all_sent } else { :some_held_back }
-}
-
-fn main() -> u8 {
-  options = cli.read<Options>("customer-export") catch e { return cli.report(e) }
-  exit = run(options) catch failure {
-    return io.report(failure.exit.code, "customer-export: {failure.message}")
-  }
-
-  exit.code
-}
