@@ -1,17 +1,16 @@
 // Reads the office's list of customers, which is CSV with a header row.
 import csv
 import ./fields { Field, field_count }
-import ./sheet
+import ./sheet { Header, name_of }
 
 // There's a cell for each Field, in order, just as the office typed it.
 pub data Customer { line: Size, cells: [Text; field_count], ignored_cells: List<Text> = [] }
 
-// `ignored_columns` has names, as the report gives them. `ignored_titles` has them as typed, and
-// goes with each customer's `ignored_cells`.
-pub data CustomerList {
-  customers: List<Customer>,
-  ignored_columns: List<Text>,
-  ignored_titles: List<Text> = [],
+// `ignored_titles` are those of the columns that aren't fields, as they were typed.
+pub data CustomerList { customers: List<Customer>, ignored_titles: List<Text> }
+
+pub fn CustomerList.ignored_names(self) -> List<Text> {
+  @ignored_titles.map(title => name_of(title))
 }
 
 pub data HeldAsCustomers {}
@@ -40,42 +39,47 @@ fn field_names(is_required: Bool) -> List<Text> {
   Field.all.filter(field => field.is_required == is_required).map(field => Text(field.name))
 }
 
-// The ignored columns may be most of a list, so their titles and cells are kept only on request.
-pub fn parse(text: Str, keep_ignored: Bool = false) -> CustomerList {
-  var reader = csv.reader(text, ',')
-  names = sheet.read_header(
+// Beyond the rules for any CSV, a list can't be a HELD, or lose its flat numbers to a misspelling.
+fn read_header(edit reader: csv.Reader, text: Str) -> Header {
+  header = sheet.read_header(
     edit reader,
     text,
     required: field_names(is_required: true),
     optional: field_names(is_required: false),
   )
 
-  if names.has("list_line") and names.has("list_id") { fail HeldAsCustomers {} }
-  if not names.has(Field.street2.name) {
-    for title in reader.row {
+  if header.has("list_line") and header.has("list_id") { fail HeldAsCustomers {} }
+  if not header.has(Field.street2.name) {
+    for title in header.titles {
       if reads_as_street2(title) { fail MisnamedStreet2 { title } }
     }
   }
 
-  columns = sheet.field_columns(names)
-  var kept_columns = List<Size>()
-  for column, name in names {
-    if keep_ignored and Field.from_name(name) is none { kept_columns.push(column) }
+  header
+}
+
+// The ignored columns may be most of a list, so their cells are kept only on request.
+pub fn parse(text: Str, keep_ignored: Bool = false) -> CustomerList {
+  var reader = csv.reader(text, ',')
+  header = read_header(edit reader, text)
+  columns = header.field_columns()
+  var ignored_columns = List<Size>()
+  for column, title in header.titles {
+    if Field.from_name(name_of(title)) is none { ignored_columns.push(column) }
   }
 
-  ignored_titles = kept_columns.map(column => reader.row[column])
   var customers = List<Customer>()
-  while sheet.next_row(edit reader, text, names.size, sheet.is_header) {
+  while sheet.next_row(edit reader, text, header.titles.size, sheet.is_header) {
     customers.push(Customer {
       line: reader.line,
       cells: sheet.field_cells(reader.row, columns),
-      ignored_cells: kept_columns.map(column => reader.row[column]),
+      ignored_cells: if keep_ignored {
+        ignored_columns.map(column => reader.row[column])
+      } else {
+        []
+      },
     })
   }
 
-  CustomerList {
-    customers,
-    ignored_columns: names.filter(name => Field.from_name(name) is none),
-    ignored_titles,
-  }
+  CustomerList { customers, ignored_titles: ignored_columns.map(column => header.titles[column]) }
 }

@@ -22,7 +22,7 @@ test "columns are found by name, and an optional one may be left out" {
   list =
     parse("Note, City ,postcode,street,name,ID\r\nRing,Leeds,LS1,1 High St,\"Lee, Ann\",17\r\n")
   cells: [Text; 8] = ["17", "Lee, Ann", "1 High St", "Leeds", "LS1", "", "", "Ring"]
-  expect list == CustomerList { customers: [Customer { line: 2, cells }], ignored_columns: [] }
+  expect list == CustomerList { customers: [Customer { line: 2, cells }], ignored_titles: [] }
 }
 
 test "a field with two columns is refused, since either might be the one that's meant" {
@@ -58,13 +58,13 @@ test "a row of blanks is still a customer, to be held back and reported" {
 }
 
 test "columns that aren't fields are listed, so that a misspelled one is noticed" {
-  expect parse("{header},compnay\n").ignored_columns == ["compnay"]
+  expect parse("{header},compnay\n").ignored_names() == ["compnay"]
 }
 
 test "two columns that aren't fields may have the same name" {
   list = parse("{header},Phone,Phone\n1,Ann,1 High St,Leeds,LS1,0113 496 0000,07700 900000\n")
   expect list.customers == parse("{header}\n1,Ann,1 High St,Leeds,LS1\n").customers
-  expect list.ignored_columns == ["phone", "phone"]
+  expect list.ignored_names() == ["phone", "phone"]
 }
 
 // A column that isn't a field.
@@ -91,7 +91,7 @@ test "other columns are reported and change no customer, whatever they're called
 
   list = parse(text)
   expect list.customers == [Customer { line: 2, cells }]
-  expect list.ignored_columns == reported.filter_map(name => name)
+  expect list.ignored_names() == reported.filter_map(name => name)
 }
 
 // A way to type street2, with any characters put in anywhere.
@@ -116,7 +116,7 @@ fn expect_flat_is_not_lost(spelling: Spelling, column: Int) {
   if title.has('\n') and title.count(",") + 1 >= titles.size {
     expect parse(text) fails StrayQuote { line: 1 }
   } else if spelling.insertions.any(((_, char)) => char is 'a'..='z' | 'A'..='Z' | '0'..='9') {
-    expect parse(text).ignored_columns == [title.trim().lower_ascii()]
+    expect parse(text).ignored_names() == [title.trim().lower_ascii()]
   } else if title.trim().lower_ascii() == "street2" {
     expect parse(text).customers[0].cells[Int(Field.street2)] == "Flat 2"
   } else {
@@ -145,7 +145,7 @@ test "so it is with a line break and commas, on either side of the limit for a s
 
 test "other titles for a flat number are ignored, even with no street2 column" {
   title = each("address2", "street line 2", "street 3", "street²")
-  expect parse("{header},{title}\n").ignored_columns == [title]
+  expect parse("{header},{title}\n").ignored_names() == [title]
 }
 
 // A title that may be beside the fields' own, once a spreadsheet has moved and restyled HELD's.
@@ -168,6 +168,6 @@ test "a list is taken for HELD just if it has list_line and list_id, wherever an
   if names.has(:list_line) and names.has(:list_id) {
     expect parse(input) fails HeldAsCustomers {}
   } else {
-    expect parse(input).ignored_columns.size == others.size
+    expect parse(input).ignored_names().size == others.size
   }
 }

@@ -4,7 +4,7 @@ import ./customers { Customer }
 import ./fields { Field, cleaned, field_count, value_of }
 import ./layout { can_be_sent, is_held_back }
 import ./marks { is_with_mark, looks_marked, marked, without_mark }
-import ./sheet
+import ./sheet { Header }
 
 // A row of FIXES, as typed. Once it's accepted, its cells lose any marks.
 pub data Fix { list_line: Text, list_id: Text, cells: [Text; field_count] }
@@ -94,22 +94,22 @@ fn is_second_header(row: [Text], line_column: Size, listed: [Customer]) -> Bool 
   sheet.is_header(values.map(value => if had.has(value) { Text("") } else { value }))
 }
 
-fn column_of(names: [Text], name: Str) -> Size {
-  names.find(name) else panic("the header has every required column")
+fn column_of(header: Header, name: Str) -> Size {
+  header.column_of(name) else panic("the header has every required column")
 }
 
 // Each row is judged as it's read, so the first bad one is named, whatever is wrong with it.
 fn read_rows(edit reader: csv.Reader, text: Str, listed: [Customer]) -> Fixes {
   required: List<Text> = ["list_line", "list_id"] + Field.all.map(field => Text(field.name))
-  names = sheet.read_header(edit reader, text, required)
-  line_column = column_of(names, "list_line")
-  id_column = column_of(names, "list_id")
-  columns = sheet.field_columns(names)
+  header = sheet.read_header(edit reader, text, required)
+  line_column = column_of(header, "list_line")
+  id_column = column_of(header, "list_id")
+  columns = header.field_columns()
   var fixes = Map<Size, Fix>()
   while sheet.next_row(
     edit reader,
     text,
-    names.size,
+    header.titles.size,
     row => is_second_header(row, line_column, listed),
   ) {
     fix = Fix {

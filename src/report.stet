@@ -9,12 +9,12 @@ import ./layout { Hold, max_continuations }
 pub fn text(
   export: Export,
   comparison: Comparison,
-  ignored_columns: [Text],
+  ignored_names: [Text],
   corrected_count: Size? = none,
 ) -> Text {
   var report = ""
   for finding in comparison.findings { report.add(describe(finding) + "\n") }
-  for name in ignored_columns { report.add("Ignored column: {quoted(name)}\n") }
+  for name in ignored_names { report.add("Ignored column: {quoted(name)}\n") }
   if corrected_count is some(count) { report.add("Corrected: {count}\n") }
 
   shortened = comparison.findings.count(finding => finding.overflows.any(is_shortened))

@@ -1,9 +1,9 @@
 import ./samples { customers_with, needing }
 
-fn report_for(changes: [List<(Field, Text)>], ignored_columns: [Text] = []) -> Text {
+fn report_for(changes: [List<(Field, Text)>], ignored_names: [Text] = []) -> Text {
   customers = customers_with(changes)
   export = Export.of(customers)
-  text(export, comparison.compare(customers, export), ignored_columns)
+  text(export, comparison.compare(customers, export), ignored_names)
 }
 
 fn xs(count: Int) -> Text { "x".repeat(count) }

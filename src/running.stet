@@ -31,7 +31,7 @@ pub fn run(options: Options) -> Exit {
   outputs.refuse_clashes(options)
 
   current = if corrected is some(fixed) { fixed.customers[..] } else { list.customers[..] }
-  (export, report_text) = prepare(current, list.ignored_columns, corrected?.count)
+  (export, report_text) = prepare(current, list.ignored_names(), corrected?.count)
   if options.held is some(file) {
     outputs.save_held(file.path(), held.text(list, current, export))
   }
@@ -46,11 +46,11 @@ pub fn run(options: Options) -> Exit {
 }
 
 // Returns an export that has passed every check, and its report.
-fn prepare(current: [Customer], ignored_columns: [Text], corrected_count: Size?) -> (Export, Text) {
+fn prepare(current: [Customer], ignored_names: [Text], corrected_count: Size?) -> (Export, Text) {
   {
     export = Export.of(current)
     differences = comparison.compare(current, export)
-    text = report.text(export, differences, ignored_columns, corrected_count)
+    text = report.text(export, differences, ignored_names, corrected_count)
     (export, text)
   } catch e {
     fail match e {

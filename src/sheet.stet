@@ -26,6 +26,21 @@ SecondHeader is Shown {
   }
 }
 
+// The titles are as they were typed.
+pub data Header { titles: List<Text> }
+
+// Returns the name by which a column is found and reported.
+pub fn name_of(title: Str) -> Text { title.trim().lower_ascii() }
+
+pub fn Header.column_of(self, name: Str) -> Size? {
+  @titles.find_where(title => name_of(title) == name)
+}
+
+pub fn Header.has(self, name: Str) -> Bool { @column_of(name) is not none }
+
+// Returns the column of each Field, if it has one.
+pub fn Header.field_columns(self) -> List<Size?> { Field.all.map(field => @column_of(field.name)) }
+
 fn spans_lines(row: [Text]) -> Bool { row.any(cell => cell.has('\n')) }
 
 // Two stray quotes are valid CSV that makes several lines into one row. Unlike an address that's
@@ -64,18 +79,18 @@ fn starts_another_list(text: Str, line: Size) -> Bool {
   (reader.next() catch _ { false }) and is_header(reader.row)
 }
 
-// Returns the columns' names. The caller's columns can't repeat, and the required ones must be
-// there. csv.named_reader won't do, because it refuses a repeat even of a name that's ignored.
+// The caller's columns can't repeat, and the required ones must be there. csv.named_reader won't
+// do, because it refuses a repeat even of a name that's ignored.
 pub fn read_header(
   edit reader: csv.Reader,
   text: Str,
   required: [Text],
   optional: [Text] = [],
-) -> List<Text> {
-  header = if reader.next() { reader.row } else { [] }
-  if has_header_swallowed_a_line(header, text) { fail StrayQuote { line: reader.line } }
+) -> Header {
+  titles = if reader.next() { reader.row } else { [] }
+  if has_header_swallowed_a_line(titles, text) { fail StrayQuote { line: reader.line } }
 
-  names = header.map(title => title.trim().lower_ascii())
+  names = titles.map(title => name_of(title))
   if (required + optional).any(wanted => names.count(name => name == wanted) > 1) {
     fail csv.ParseError { line: reader.line, kind: :duplicate_column }
   }
@@ -84,7 +99,7 @@ pub fn read_header(
     if not names.has(name) { fail MissingColumn { name } }
   }
 
-  names
+  Header { titles }
 }
 
 // Reads a row after the header, and refuses it unless it's one customer. A wrong length is tested
@@ -108,11 +123,8 @@ pub fn next_row(
   true
 }
 
-// Returns the column of each Field, if it has one.
-pub fn field_columns(names: [Text]) -> List<Int?> { Field.all.map(field => names.find(field.name)) }
-
 // Returns a row's cell for each Field, which is blank if the field has no column.
-pub fn field_cells(row: [Text], columns: [Int?]) -> [Text; field_count] {
+pub fn field_cells(row: [Text], columns: [Size?]) -> [Text; field_count] {
   var cells: [Text; field_count] = [""; field_count]
   for i, column in columns {
     if column is some(at) { cells[i] = row[at] }
