@@ -3,11 +3,19 @@ import csv
 import ./fields { Field, field_count }
 import ./sheet { Header, name_of }
 
-// There's a cell for each Field, in order, just as the office typed it.
+// There's a cell for each Field, in order, just as the office typed it. `ignored_cells` may be left
+// empty, except in a WholeList.
 pub data Customer { line: Size, cells: [Text; field_count], ignored_cells: List<Text> = [] }
 
 // `ignored_titles` are those of the columns that aren't fields, as they were typed.
 pub data CustomerList { customers: List<Customer>, ignored_titles: List<Text> }
+
+// A list in which each customer has a cell for each ignored title.
+pub type WholeList = CustomerList where has_ignored_cells(it)
+
+pub fn has_ignored_cells(list: CustomerList) -> Bool {
+  list.customers.all(customer => customer.ignored_cells.size == list.ignored_titles.size)
+}
 
 pub fn CustomerList.ignored_names(self) -> List<Text> {
   @ignored_titles.map(title => name_of(title))
@@ -60,6 +68,8 @@ fn read_header(edit reader: csv.Reader, text: Str) -> Header {
 
 // The ignored columns may be most of a list, so their cells are kept only on request.
 pub fn parse(text: Str, keep_ignored: Bool = false) -> CustomerList {
+  claim if succeeds and keep_ignored { has_ignored_cells(result) }
+
   var reader = csv.reader(text, ',')
   header = read_header(edit reader, text)
   columns = header.field_columns()

@@ -1,6 +1,6 @@
 // Reads FIXES, the office's corrections to the customers who were held back.
 import csv
-import ./customers { Customer }
+import ./customers { Customer, WholeList }
 import ./fields { Field, cleaned, field_count, value_of }
 import ./layout { can_be_sent, is_held_back }
 import ./marks { is_with_mark, looks_marked, marked, without_mark }
@@ -124,14 +124,16 @@ fn read_rows(edit reader: csv.Reader, text: Str, listed: [Customer]) -> Fixes {
   fixes
 }
 
-// `listed` has to have its ignored cells.
-pub fn parse(text: Str, listed: [Customer]) -> Fixes {
+// The list's ignored cells are needed to tell a row of HELD from a second header.
+pub fn parse(text: Str, list: WholeList) -> Fixes {
   claim if succeeds {
-    every index, fix in result { index < listed.size and may_correct(fix, listed[index]) }
+    every index, fix in result {
+      index < list.customers.size and may_correct(fix, list.customers[index])
+    }
   }
 
   var reader = csv.reader(text, ',')
-  read_rows(edit reader, text, listed) catch csv.ParseError(malformed) {
+  read_rows(edit reader, text, list.customers) catch csv.ParseError(malformed) {
     // The library gives the line of the fault, which may be further down the row.
     fail csv.ParseError { ..malformed, line: reader.line }
   }

@@ -17,7 +17,7 @@ const list_text = """
 const header = "list_line,list_id,id,name,street,city,postcode,street2,company,note"
 const new_cells = "8,Ed,5 High St,Ely,CB7,,,"
 
-fn fixes_for(text: Str) -> Fixes { parse(text, customers.parse(list_text).customers) }
+fn fixes_for(text: Str) -> Fixes { parse(text, customers.parse(list_text)) }
 
 test "rows come in any order, and name a customer by cleaned line and id" {
   fixes = fixes_for("{header}\n7, ,{new_cells}\n\t006 ,Ab 1\0,{new_cells}\n3,7,{new_cells}\n")
@@ -114,8 +114,8 @@ test "a customer counts as corrected just if a field differs once it's cleaned" 
 
 // Corrects a customer who has this id, no city and the postcode '02134.
 fn corrected_cells(id: Str, row: Str) -> Text {
-  listed = customers.parse("id,name,street,city,postcode\n{id},Bo,2 Low St,,'02134\n").customers
-  apply(parse("{header}\n2,{row}", listed), listed).customers[0].cells.join(",")
+  list = customers.parse("id,name,street,city,postcode\n{id},Bo,2 Low St,,'02134\n")
+  apply(parse("{header}\n2,{row}", list), list.customers).customers[0].cells.join(",")
 }
 
 test "a list_id may have its mark or not" {

@@ -1,6 +1,6 @@
 // Writes HELD, a CSV of the customers who are held back, for the office to correct.
 import csv
-import ./customers { Customer, CustomerList }
+import ./customers { Customer, WholeList }
 import ./exporting { Export }
 import ./fields { Field, cleaned }
 import ./layout { Hold, can_be_sent, is_held_back }
@@ -43,7 +43,7 @@ spec fn are_rows_for(found: [Row], listed: [Customer], current: [Customer], coun
 fn cell_for(typed: Str) -> Text { marked(cleaned(typed)) }
 
 // `current` is the list with any corrections.
-pub fn text(list: CustomerList, current: [Customer], export: Export) -> Text {
+pub fn text(list: WholeList, current: [Customer], export: Export) -> Text {
   proved require current.size == list.customers.size and export.is_for(current)
 
   // An ignored column is left out if it would be read back as one of HELD's own.

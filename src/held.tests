@@ -78,7 +78,7 @@ test "HELD gives back each value and each correction, with just the apostrophes 
   listed = each(values)
   list = customers.parse("{header}\n{listed},Bo,2 Low St,,{listed}\n", keep_ignored: true)
   current = [Customer { ..list.customers[0], cells: [each(values); 8] }]
-  again = fixes.parse(text(list, current, Export.of(current)), list.customers)
+  again = fixes.parse(text(list, current, Export.of(current)), list)
   expect fixes.apply(again, list.customers).customers == current
 }
 
@@ -88,12 +88,12 @@ fn expect_held_is_accepted(input: Str, fix_cells: [Text]) {
   list = customers.parse(input, keep_ignored: true) catch _ { return }
   list_id = quoted_row(list.customers[0].cells[..1])
   fix_row: Text = if fix_cells.is_empty() { "" } else { "2,{list_id},,{quoted_row(fix_cells)}" }
-  rows = fixes.parse("{own_titles}\n{fix_row}", list.customers) catch _ { return }
+  rows = fixes.parse("{own_titles}\n{fix_row}", list) catch _ { return }
   current = fixes.apply(rows, list.customers).customers
   export = Export.of(current)
 
   held = text(list, current, export)
-  again = fixes.parse(held, list.customers)
+  again = fixes.parse(held, list)
   expect Export.of(fixes.apply(again, list.customers).customers).file == export.file
   expect customers.parse(held) fails HeldAsCustomers {}
 }

@@ -1,6 +1,6 @@
 // Reads CUSTOMERS and FIXES from their files. Whatever is wrong with either refuses the run.
 import io
-import ./customers { Customer, CustomerList }
+import ./customers { CustomerList, WholeList }
 import ./exits { bad_input, cause_of }
 import ./fixes { Corrected }
 
@@ -9,8 +9,8 @@ pub fn read_customers(path: Path, keep_ignored: Bool) -> CustomerList {
   customers.parse(text, keep_ignored) catch e { fail bad_input(cause_of(e)) }
 }
 
-pub fn read_fixes(path: Path, listed: [Customer]) -> Corrected {
+pub fn read_fixes(path: Path, list: WholeList) -> Corrected {
   text = io.read_text(path) catch e { fail bad_input("{e}") }
-  rows = fixes.parse(text, listed) catch e { fail bad_input("{path}: {cause_of(e)}") }
-  fixes.apply(rows, listed)
+  rows = fixes.parse(text, list) catch e { fail bad_input("{path}: {cause_of(e)}") }
+  fixes.apply(rows, list.customers)
 }

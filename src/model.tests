@@ -311,7 +311,7 @@ fn expect_corrections_match_model(cases: [Case]) {
   }
 
   list = customers.parse(input, keep_ignored: true)
-  rows = fixes.parse("list_line,list_id,{names.join(",")}\n{fix_rows}", list.customers)
+  rows = fixes.parse("list_line,list_id,{names.join(",")}\n{fix_rows}", list)
   corrected = fixes.apply(rows, list.customers)
   export = Export.of(corrected.customers)
   expect export.file.utf8() == model.file()
@@ -325,7 +325,7 @@ fn expect_corrections_match_model(cases: [Case]) {
     == "\u{feff}list_line,list_id,problem,{names.join(",")},Phone\n"
       + held_back.map(((at, id, values)) => held_row(at, id, report_text, values)).join("")
 
-  again = fixes.apply(fixes.parse(held_text, list.customers), list.customers)
+  again = fixes.apply(fixes.parse(held_text, list), list.customers)
   expect again.count == changed and Export.of(again.customers).file == export.file
 }
 

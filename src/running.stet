@@ -20,10 +20,12 @@ pub fn run(options: Options) -> Exit {
 
   claim if succeeds { is_exit_for(result, options) }
 
+  // HELD shows the ignored cells. FIXES needs them too, since it may be a HELD whose ignored cells
+  // would otherwise make a row look like a second header.
   keep_ignored = options.held is not none or options.fixes is not none
   list = inputs.read_customers(options.customers.path(), keep_ignored)
   corrected: Corrected? = if options.fixes is some(file) {
-    inputs.read_fixes(file.path(), list.customers)
+    inputs.read_fixes(file.path(), list)
   } else {
     none
   }
@@ -80,7 +82,7 @@ pub spec fn is_list_with_fixes(current: [Customer], list: CustomerList, options:
     current == list.customers
   } else {
     any fixes.parse(_, listed) returned rows {
-      listed == list.customers and is_corrected(current, listed, rows)
+      listed == list and is_corrected(current, list.customers, rows)
     }
   }
 }
