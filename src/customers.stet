@@ -1,6 +1,7 @@
 // Reads the office's list of customers, which is CSV with a header row.
 import csv
 import ./fields { Field, field_count }
+import ./held_columns { HeldColumn, key_names }
 import ./sheet { Header, name_of }
 
 // There's a cell for each Field, in order, just as the office typed it. `ignored_cells` may be left
@@ -25,7 +26,8 @@ pub data HeldAsCustomers {}
 
 HeldAsCustomers is Shown {
   fn text(self) -> LogLine {
-    "CUSTOMERS has HELD's columns list_line and list_id, so give it with --fixes and the original list"
+    (line, id) = (HeldColumn.list_line.name, HeldColumn.list_id.name)
+    "CUSTOMERS has HELD's columns {line} and {id}, so give it with --fixes and the original list"
   }
 }
 
@@ -56,7 +58,7 @@ fn read_header(edit reader: csv.Reader, text: Str) -> Header {
     optional: field_names(is_required: false),
   )
 
-  if header.has("list_line") and header.has("list_id") { fail HeldAsCustomers {} }
+  if key_names().all(name => header.has(name)) { fail HeldAsCustomers {} }
   if not header.has(Field.street2.name) {
     for title in header.titles {
       if reads_as_street2(title) { fail MisnamedStreet2 { title } }

@@ -2,6 +2,7 @@
 import csv
 import ./customers { Customer, WholeList }
 import ./fields { Field, cleaned, field_count, value_of }
+import ./held_columns { HeldColumn, key_names }
 import ./layout { can_be_sent, is_held_back }
 import ./marks { is_with_mark, looks_marked, marked, without_mark }
 import ./sheet { Header }
@@ -94,16 +95,16 @@ fn is_second_header(row: [Text], line_column: Size, listed: [Customer]) -> Bool 
   sheet.is_header(values.map(value => if had.has(value) { Text("") } else { value }))
 }
 
-fn column_of(header: Header, name: Str) -> Size {
-  header.column_of(name) else panic("the header has every required column")
+fn column_of(header: Header, column: HeldColumn) -> Size {
+  header.column_of(column.name) else panic("the header has every required column")
 }
 
 // Each row is judged as it's read, so the first bad one is named, whatever is wrong with it.
 fn read_rows(edit reader: csv.Reader, text: Str, listed: [Customer]) -> Fixes {
-  required: List<Text> = ["list_line", "list_id"] + Field.all.map(field => Text(field.name))
+  required = key_names() + Field.all.map(field => Text(field.name))
   header = sheet.read_header(edit reader, text, required)
-  line_column = column_of(header, "list_line")
-  id_column = column_of(header, "list_id")
+  line_column = column_of(header, :list_line)
+  id_column = column_of(header, :list_id)
   columns = header.field_columns()
   var fixes = Map<Size, Fix>()
   while sheet.next_row(

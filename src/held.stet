@@ -3,6 +3,7 @@ import csv
 import ./customers { Customer, WholeList }
 import ./exporting { Export }
 import ./fields { Field, cleaned }
+import ./held_columns { own_titles }
 import ./layout { Hold, can_be_sent, is_held_back }
 import ./marks { marked }
 import ./report
@@ -47,8 +48,7 @@ pub fn text(list: WholeList, current: [Customer], export: Export) -> Text {
   proved require current.size == list.customers.size and export.is_for(current)
 
   // An ignored column is left out if it would be read back as one of HELD's own.
-  var titles: List<Text> = ["list_line", "list_id", "problem"]
-  titles.append(Field.all.map(field => Text(field.name)))
+  var titles = own_titles()
   var shown_columns = List<Size>()
   for column, title in list.ignored_titles {
     if not titles.has(cleaned(title).lower_ascii()) { shown_columns.push(column) }

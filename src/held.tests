@@ -3,7 +3,7 @@ import ./fixes
 import ./helpers { quoted_row }
 import ./samples { header }
 
-const own_titles = "list_line,list_id,problem,id,name,street,city,postcode,street2,company,note"
+const held_header = "list_line,list_id,problem,id,name,street,city,postcode,street2,company,note"
 
 fn held_for(input: Str) -> Text {
   list = customers.parse(input, keep_ignored: true)
@@ -12,7 +12,7 @@ fn held_for(input: Str) -> Text {
 
 test "with nobody held back, there's just the byte-order mark and the header" {
   expect held_for("{header},Phone\n1,Ann,1 High St,Leeds,LS1,0113\n")
-    == "\u{feff}{own_titles},Phone\n"
+    == "\u{feff}{held_header},Phone\n"
 }
 
 test "those held back are in the list's order, with all eight fields in order of priority" {
@@ -39,7 +39,7 @@ test "titles and cells are cleaned, never shortened, and quoted only where CSV n
     """
   problem = "required fields need 10 continuations (street 10), and the limit is 3"
   expect held_for(input) == """
-    \u{feff}{own_titles},Home Phone,"a,b"
+    \u{feff}{held_header},Home Phone,"a,b"
     3,7,"{problem}",7,"Bo ""B"" Day",{long},York  North,YO1;2,,,,'=1+1,"x,y"
 
     """
@@ -50,7 +50,7 @@ test "titles, list_id, fields and ignored cells are marked once they're cleaned"
   typed = each("", " ", "\t") + value + each("", "\0")
   cell = "'{value}"
   expect held_for("{header},{typed}\n{typed},{typed},{typed},,{typed},{typed}\n") == """
-    \u{feff}{own_titles},{cell}
+    \u{feff}{held_header},{cell}
     2,{cell},"city is required, but blank",{cell},{cell},{cell},,{cell},,,,{cell}
 
     """
@@ -59,7 +59,7 @@ test "titles, list_id, fields and ignored cells are marked once they're cleaned"
 test "an ignored column named like one of HELD's own is left out, and any other stays" {
   clashing = each("list_line", " List_ID ", "PROBLEM", "problem\u{1}", "Name\0", "\u{7f}note")
   expect held_for("Fax,{clashing},{header},,Fax\na,b,7,Bo,2 Low St,York,,c,d\n") == """
-    \u{feff}{own_titles},Fax,,Fax
+    \u{feff}{held_header},Fax,,Fax
     2,7,"postcode is required, but blank",7,Bo,2 Low St,York,,,,,a,c,d
 
     """
@@ -88,7 +88,7 @@ fn expect_held_is_accepted(input: Str, fix_cells: [Text]) {
   list = customers.parse(input, keep_ignored: true) catch _ { return }
   list_id = quoted_row(list.customers[0].cells[..1])
   fix_row: Text = if fix_cells.is_empty() { "" } else { "2,{list_id},,{quoted_row(fix_cells)}" }
-  rows = fixes.parse("{own_titles}\n{fix_row}", list) catch _ { return }
+  rows = fixes.parse("{held_header}\n{fix_row}", list) catch _ { return }
   current = fixes.apply(rows, list.customers).customers
   export = Export.of(current)
 
