@@ -7,10 +7,14 @@ import ./layout { can_be_sent, is_held_back }
 import ./marks { is_with_mark, looks_marked, marked, without_mark }
 import ./sheet { Header }
 
-// A row of FIXES, as typed. Once it's accepted, its cells lose any marks.
+// A row of FIXES as it was typed, with any marks.
+data TypedRow { list_line: Text, list_id: Text, cells: [Text; field_count] }
+
+// A correction that has been accepted. Its cells have no marks, and replace the customer's. It
+// keeps its row's list_line and list_id, by which the claims say whom it may correct.
 pub data Fix { list_line: Text, list_id: Text, cells: [Text; field_count] }
 
-// Each row, by the position in CUSTOMERS of the customer whom it names.
+// Each correction, by the position in CUSTOMERS of the customer whom it names.
 pub type Fixes = Map<Size, Fix>
 
 pub table Fault | message: LogLine {
@@ -62,29 +66,37 @@ fn without_marks(take cells: [Text; field_count]) -> [Text; field_count] {
 }
 
 // Fails with a Fault if the row is refused.
-fn add_fix(edit fixes: Fixes, take fix: Fix, listed: [Customer]) {
+fn add_fix(edit fixes: Fixes, take row: TypedRow, listed: [Customer]) {
   // No row takes the place of an earlier one.
   claim every index, earlier in old fixes { fixes.get(index) == earlier }
   claim if succeeds { fixes.size == (old fixes).size + 1 }
 
   // A correction is its row's cells less their marks, whatever its list_id and CUSTOMERS have.
   claim every index, added in fixes {
-    (old fixes).has(index) or every i, cell in added.cells { stands_for((old fix).cells[i], cell) }
+    (old fixes).has(index) or every i, cell in added.cells { stands_for((old row).cells[i], cell) }
   }
 
-  index = find_customer(listed, fix.list_line) else fail Fault.no_customer
+  index = find_customer(listed, row.list_line) else fail Fault.no_customer
   cells = listed[index].cells
   id = cleaned(cells[Int(Field.id)])
-  list_id = cleaned(fix.list_id)
+  list_id = cleaned(row.list_id)
   if list_id != id and list_id != marked(id) { fail Fault.wrong_id }
   if not is_held_back(cells) { fail Fault.not_held_back }
   if fixes.has(index) { fail Fault.repeated }
-  fixes[index] = Fix { ..fix, cells: without_marks(fix.cells) }
+  fixes[index] = Fix {
+    list_line: row.list_line,
+    list_id: row.list_id,
+    cells: without_marks(row.cells),
+  }
 }
 
-// HELD has to be accepted, but it cleans a customer's cells and puts them beside their corrections,
-// which can bring a header's names together. So the names that they already had don't count. The
-// others count once cleaned, since that's how the next HELD would have them.
+// A row with all five required names is a second header, but HELD has to be accepted, and may have
+// such a row. Say that a customer has "id" in an ignored column, and four of their fields are
+// corrected to "name", "street", "city" and "postcode". Neither CUSTOMERS nor FIXES has all five on
+// one row, but the next HELD does. So a name that the customer has in CUSTOMERS doesn't count.
+//
+// The other cells count once they're cleaned. Otherwise "id" with a control byte after it would be
+// accepted here, and then refused when it came back from the next HELD as "id".
 fn is_second_header(row: [Text], line_column: Size, listed: [Customer]) -> Bool {
   values = row.map(cell => cleaned(cell))
   if not sheet.is_header(values) { return false }
@@ -113,13 +125,13 @@ fn read_rows(edit reader: csv.Reader, text: Str, listed: [Customer]) -> Fixes {
     header.titles.size,
     row => is_second_header(row, line_column, listed),
   ) {
-    fix = Fix {
+    typed = TypedRow {
       list_line: reader.row[line_column],
       list_id: reader.row[id_column],
       cells: sheet.field_cells(reader.row, columns),
     }
 
-    add_fix(edit fixes, fix, listed) catch fault { fail BadFix { line: reader.line, fault } }
+    add_fix(edit fixes, typed, listed) catch fault { fail BadFix { line: reader.line, fault } }
   }
 
   fixes
