@@ -4,7 +4,7 @@ import ./customers { Customer, WholeList }
 import ./fields { Field, cleaned, field_count, value_of }
 import ./held_columns { HeldColumn, key_names }
 import ./layout { can_be_sent, is_held_back }
-import ./marks { is_with_mark, looks_marked, marked, without_mark }
+import ./marks { is_marked_form_of, looks_marked_spec, marked, without_mark }
 import ./sheet { Header }
 
 // A row of FIXES as it was typed, with any marks.
@@ -35,13 +35,13 @@ BadFix is Shown {
 pub spec fn may_correct(fix: Fix, customer: Customer) -> Bool {
   id = value_of(customer.cells[0])
   value_of(fix.list_line).parse_digits(10) == customer.line
-    and (value_of(fix.list_id) == id or is_with_mark(value_of(fix.list_id), id))
+    and (value_of(fix.list_id) == id or is_marked_form_of(value_of(fix.list_id), id))
     and not can_be_sent(customer.cells)
 }
 
 // What a cell of FIXES stands for depends on that cell alone.
 spec fn stands_for(typed: Str, cell: Str) -> Bool {
-  if looks_marked(value_of(typed)) {
+  if looks_marked_spec(value_of(typed)) {
     value_of(typed).bytes == ['\''] + cell.bytes
   } else {
     cell == typed
