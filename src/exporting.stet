@@ -1,6 +1,6 @@
 // Writes the customers with the new writer, and has the old reader vouch for the file.
 import ./customers { Customer }
-import ./fields { Field, value_of }
+import ./fields { Field, address_count, field_count, value_of }
 import ./file_format { records_of, trailer_line }
 import ./layout { Hold, Layout, can_be_sent }
 import ./legacy { Entry, Legacy }
@@ -42,7 +42,7 @@ spec fn are_entries_for(entries: [Entry], layouts: [Layout]) -> Bool {
 
 spec fn is_entry_for(entry: Entry, layout: Layout) -> Bool {
   entry.continuation_count == layout.continuation_count()
-    and every i in 0..8 { entry.values[i] == layout.splits[i].kept().trim_end().bytes }
+    and every i in 0..field_count { entry.values[i] == layout.splits[i].kept().trim_end().bytes }
 }
 
 // Whoever fits is sent, with their own values, and everyone else is held back.
@@ -138,14 +138,14 @@ pub proof fn addresses_arrive_whole(customers: [Customer], export: Export) {
   spec fitting = customers.filter(customer => can_be_sent(customer.cells))
   claim export.entries.size == fitting.size
   claim every i, customer in fitting {
-    every field in 0..6 {
+    every field in 0..address_count {
       export.entries[i].values[field] == value_of(customer.cells[field]).bytes
     }
   }
 
   layouts_follow_customers(customers, export.outcomes)
   prove every i, customer in fitting {
-    every field in 0..6 {
+    every field in 0..address_count {
       export.entries[i].values[field] == value_of(customer.cells[field]).bytes
     }
   } by {

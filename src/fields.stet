@@ -15,6 +15,11 @@ pub table Field | column: Size | width: Size | is_required: Bool {
 
 pub const field_count = 8
 
+// The required fields come first, and with street2 after them they make up the address, which is
+// never shortened. These counts are for the claims, so that those don't rely on `is_required`.
+pub const required_count = 5
+pub const address_count = 6
+
 // Any byte but a space or an ASCII control byte.
 pub spec fn is_text(byte: u8) -> Bool { byte > ' ' and byte != 0x7f }
 

@@ -1,5 +1,5 @@
 // Decides which of a customer's values continue, and whether the customer has to be held back.
-import ./fields { Field, cleaned, field_count, value_of }
+import ./fields { Field, address_count, cleaned, field_count, required_count, value_of }
 import ./splitting { Split, reach }
 
 part proofs/layout
@@ -95,12 +95,11 @@ fn reason_to_hold(splits: [Split]) -> Hold? {
   }
 }
 
-// The first five fields are the required ones, and the sixth is street2.
 spec fn fits(splits: [Split]) -> Bool {
   splits[0].value.size <= 8
-    and (every i in 0..5 { splits[i].value.size > 0 and splits[i].is_whole() })
-    and splits[5].is_whole()
-    and splits[..6].sum(split => split.continuation_count()) <= 3
+    and (every i in 0..required_count { splits[i].value.size > 0 and splits[i].is_whole() })
+    and splits[Int(Field.street2)].is_whole()
+    and splits[..address_count].sum(split => split.continuation_count()) <= 3
 }
 
 // Takes splits that have all the continuations they could use, and leaves each field its share.
@@ -117,9 +116,9 @@ fn Layout.sharing(take splits: List<Split>) -> Layout {
 
   shares = share(splits.map(split => split.continuation_count()))
   spec full = splits
-  prove full[..6].sum(split => split.continuation_count())
-    == full.map(split => split.continuation_count())[..6].sum()
-  prove shares[5] == full[5].continuation_count()
+  prove full[..address_count].sum(split => split.continuation_count())
+    == full.map(split => split.continuation_count())[..address_count].sum()
+  prove shares[Int(Field.street2)] == full[Int(Field.street2)].continuation_count()
   for i in 0..field_count {
     invariant splits.size == field_count
     invariant every later in i..field_count { splits[later] == full[later] }
@@ -132,7 +131,7 @@ fn Layout.sharing(take splits: List<Split>) -> Layout {
     splits[i].limit_to(shares[i])
   }
 
-  prove splits[5].ends == full[5].ends
+  prove splits[Int(Field.street2)].ends == full[Int(Field.street2)].ends
   Layout { splits }
 }
 
@@ -162,7 +161,7 @@ spec fn address_need(cells: [Text; field_count]) -> Int {
 pub spec fn can_be_sent(cells: [Text; field_count]) -> Bool {
   opaque
 
-  (every i in 0..5 { value_of(cells[i]).size > 0 })
+  (every i in 0..required_count { value_of(cells[i]).size > 0 })
     and value_of(cells[0]).size <= 8
     and address_need(cells) <= 3
 }
@@ -182,7 +181,8 @@ pub fn Layout.of(cells: [Text; field_count]) -> Layout {
   claim if succeeds { result.is_for(cells) }
 
   // Whoever has every required field, and nothing too long, is sent whole on one record.
-  claim if every_value_fits(cells) and (every i in 0..5 { value_of(cells[i]).size > 0 }) {
+  claim if every_value_fits(cells)
+      and (every i in 0..required_count { value_of(cells[i]).size > 0 }) {
     succeeds
       and every split in result.splits { split.is_whole() and split.continuation_count() == 0 }
   }

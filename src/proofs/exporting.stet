@@ -3,7 +3,9 @@ part of exporting
 
 proof fn entry_is_whole(entry: Entry, layout: Layout, customer: Customer) {
   require is_entry_for(entry, layout), layout.is_for(customer.cells)
-  claim every field in 0..6 { entry.values[field] == value_of(customer.cells[field]).bytes }
+  claim every field in 0..address_count {
+    entry.values[field] == value_of(customer.cells[field]).bytes
+  }
 }
 
 proof fn layouts_follow_customers(customers: [Customer], outcomes: [Outcome]) {

@@ -16,7 +16,7 @@ proof fn pieces_decide_as_cells(cells: [Text; field_count], splits: [Split]) {
       }
   }
 
-  prove splits[..6].sum(split => split.continuation_count())
+  prove splits[..address_count].sum(split => split.continuation_count())
     == splits[0].continuation_count()
       + splits[1].continuation_count()
       + splits[2].continuation_count()
