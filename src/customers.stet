@@ -82,6 +82,10 @@ pub fn parse(text: Str, keep_ignored: Bool = false) -> CustomerList {
 
   var customers = List<Customer>()
   while sheet.next_row(edit reader, text, header.titles.size, sheet.is_header) {
+    invariant if keep_ignored {
+      customers.all(customer => customer.ignored_cells.size == ignored_columns.size)
+    }
+
     customers.push(Customer {
       line: reader.line,
       cells: sheet.field_cells(reader.row, columns),

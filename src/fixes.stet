@@ -39,6 +39,10 @@ pub spec fn may_correct(fix: Fix, customer: Customer) -> Bool {
     and not can_be_sent(customer.cells)
 }
 
+pub spec fn may_all_correct(fixes: Fixes, listed: [Customer]) -> Bool {
+  every index, fix in fixes { index < listed.size and may_correct(fix, listed[index]) }
+}
+
 // What a cell of FIXES stands for depends on that cell alone.
 spec fn stands_for(typed: Str, cell: Str) -> Bool {
   if looks_marked_spec(value_of(typed)) {
@@ -113,6 +117,8 @@ fn column_of(header: Header, column: HeldColumn) -> Size {
 
 // Each row is judged as it's read, so the first bad one is named, whatever is wrong with it.
 fn read_rows(edit reader: csv.Reader, text: Str, listed: [Customer]) -> Fixes {
+  claim if succeeds { may_all_correct(result, listed) }
+
   required = key_names() + Field.all.map(field => Text(field.name))
   header = sheet.read_header(edit reader, text, required)
   line_column = column_of(header, :list_line)
@@ -125,6 +131,8 @@ fn read_rows(edit reader: csv.Reader, text: Str, listed: [Customer]) -> Fixes {
     header.titles.size,
     row => is_second_header(row, line_column, listed),
   ) {
+    invariant may_all_correct(fixes, listed)
+
     typed = TypedRow {
       list_line: reader.row[line_column],
       list_id: reader.row[id_column],
@@ -139,11 +147,7 @@ fn read_rows(edit reader: csv.Reader, text: Str, listed: [Customer]) -> Fixes {
 
 // The list's ignored cells are needed to tell a row of HELD from a second header.
 pub fn parse(text: Str, list: WholeList) -> Fixes {
-  claim if succeeds {
-    every index, fix in result {
-      index < list.customers.size and may_correct(fix, list.customers[index])
-    }
-  }
+  claim if succeeds { may_all_correct(result, list.customers) }
 
   var reader = csv.reader(text, ',')
   read_rows(edit reader, text, list.customers) catch csv.ParseError(malformed) {
