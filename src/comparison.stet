@@ -70,7 +70,6 @@ spec fn are_findings_for(findings: [Finding], customers: [Customer]) -> Bool {
 }
 
 pub fn compare(customers: [Customer], export: Export) -> Comparison {
-  require export.outcomes.size == customers.size
   proved require export.is_for(customers)
   claim if succeeds { are_findings_for(result.findings, customers) }
   claim before Legacy.write(rows) { rows == customers.map(customer => customer.cells) }

@@ -18,6 +18,9 @@ pub type Export {
 }
   // The file has the records of those who were sent, in order, and a trailer that counts them.
   claim @file == body_of(@outcomes) + trailer_line(@outcomes.sum(records_in))
+
+  // The line above counts by the outcomes. This says that the file really has that many records,
+  // which is what `record_count` relies on.
   claim @file.size == 180 * (@outcomes.sum(records_in) + 1)
 
   // The entries are those same customers.
@@ -67,7 +70,6 @@ Misread is Shown {
 
 // Fails with Damaged or Misread if the writer and the old reader disagree about the format.
 pub fn Export.of(customers: [Customer]) -> Export {
-  claim if succeeds { result.outcomes.size == customers.size }
   claim if succeeds { result.is_for(customers) }
   claim if succeeds { Legacy.read(result.file) returned result.entries }
 

@@ -17,8 +17,10 @@ pub fn Writer.new() -> Writer { Writer { bytes: [] } }
 
 // Adds the customer's own record, and then its continuations, numbered from 1.
 pub fn Writer.add(edit self, layout: Layout) {
-  claim @bytes.size == old @bytes.size + record_size * (1 + layout.continuation_count())
   claim @bytes == old @bytes + records_of(layout)
+
+  // The trailer's count is worked out from the size, and file_format.stet doesn't say what that is.
+  claim @bytes.size == old @bytes.size + record_size * (1 + layout.continuation_count())
 
   @bytes.extend(customer_record(layout))
   id = layout.split(:id).piece(0)
@@ -47,10 +49,7 @@ pub fn Writer.finish(take self) -> List<u8> {
   claim succeeds == ((old self).bytes.size / record_size <= 999_999_999)
   claim if succeeds {
     spec body = (old self).bytes
-    result.size == body.size + 180
-      and result[..body.size] == body
-      and is_trailer(result[body.size..], body.size / 180)
-      and result == body + trailer_line(body.size / 180)
+    result == body + trailer_line(body.size / 180)
   }
 
   var file = take @bytes
@@ -58,13 +57,9 @@ pub fn Writer.finish(take self) -> List<u8> {
   file
 }
 
-spec fn is_trailer(record: [u8], count: Int) -> Bool {
-  record.size == 180 and record[0] == 'T' and record[1..10].parse_digits(10) == count
-}
-
 fn trailer(count: Size) -> List<u8> {
   claim succeeds == (count <= 999_999_999)
-  claim if succeeds { is_trailer(result, count) and result == trailer_line(count) }
+  claim if succeeds { result == trailer_line(count) }
 
   if count > max_records { fail TooManyRecords {} }
   var record = blank_record('T')
@@ -73,11 +68,6 @@ fn trailer(count: Size) -> List<u8> {
 }
 
 fn customer_record(layout: Layout) -> List<u8> {
-  claim result.size == 180 and result[0] == 'C' and result[179] == '\n'
-  claim every field: Field {
-    holds(result, field.column, field.width, layout.split(field).piece(0))
-  }
-
   claim result == customer_line(layout.splits.map(split => split.value[..split.ends[0]]))
 
   var record = blank_record('C')
@@ -98,7 +88,6 @@ fn customer_record(layout: Layout) -> List<u8> {
 
 fn continuation_record(id: Str, number: Int, field: Field, offset: Size, piece: Str) -> List<u8> {
   require id.size <= 8, 1 <= number <= 3, offset <= 999, piece.size <= 40
-  claim result.size == 180 and holds(result, 14, 40, piece)
   claim result == continuation_line(id, number, Int(field) + 1, offset, piece)
 
   var record = blank_record('X')
@@ -108,7 +97,8 @@ fn continuation_record(id: Str, number: Int, field: Field, offset: Size, piece: 
   record
 }
 
-// These columns of the record have all of the text, and then only spaces.
+// These columns of the record have all of the text, and then only spaces. It describes a record
+// that's partly filled in, which the whole lines of file_format.stet can't.
 spec fn holds(record: [u8], column: Int, width: Int, text: [u8]) -> Bool {
   text.size <= width and 0 <= column and column + width <= record.size and every i in 0..width {
     record[column + i] == if i < text.size { text[i] } else { ' ' }
