@@ -29,19 +29,13 @@ None.
     its `list_id` has one. Any other apostrophe is ordinary text, as is every one in CUSTOMERS.
 
 ## Other rules
-- Both writers clean values: they turn ASCII control bytes, such as line breaks, into spaces, and
-  drop the spaces around a value. That doesn't count as shortening, and isn't reported.
-- Other white space and invisible characters, such as a no-break or zero-width space, U+0085 or
-  U+2028, are text. A value that has only those isn't blank.
+- White space and invisible characters outside ASCII, such as a no-break or zero-width space, U+0085
+  or U+2028, are text. A value that has only those isn't blank.
 - The old writer skips a customer with a blank required field, so rule 1 holds for them too.
 - Spaces inside a value are kept and take up room, so a continuation may have nothing else.
 - A company or note is shortened at a character that's too wide for a continuation, even if that
   spends a continuation on the space before it.
-- Shortening a company or note doesn't change the exit code.
 - street2 is given as the reason for a hold only if no other reason applies.
-- Column names ignore case and the spaces around them. Other columns are ignored, even if their
-  names repeat, and the report names them. A field with two columns refuses the CSV.
-- One malformed row, or any text that isn't UTF-8, refuses the whole CSV.
 - Of several bad rows, the first is named. A second header or a stray quote is given as the cause
   even if the row's length is wrong too.
 - A line ends with LF or CR LF. A lone CR in a quoted cell doesn't make its row run over two lines.
