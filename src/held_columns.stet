@@ -1,5 +1,4 @@
-// The columns that HELD has beside a list's. FIXES is read by them, and CUSTOMERS mustn't have
-// them.
+// The columns that HELD adds to a list's own.
 import ./fields { Field }
 
 // In HELD, these come first, and in this order.
